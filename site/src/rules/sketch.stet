@@ -4,8 +4,9 @@
 //     . bare deck      P Pollux    O a red giant
 //                      B both      * a neutron star
 import ./gravity { Star, StarKind, Ticks }
-import ./grid { Decks, Square }
+import ./grid { Decks, Direction, Square }
 import ./machines { Gate, Shuttle, Tree }
+import ./moves { Move }
 import ./world { Twin, World }
 
 table star_for(symbol: u8) -> StarKind? {
@@ -54,4 +55,21 @@ fn find_stars(rows: [Str]) -> List<Star> {
   }
 
   stars
+}
+
+table direction_for(letter: u8) -> Direction? {
+  'u' or 'U' => :up
+  'r' or 'R' => :right
+  'd' or 'D' => :down
+  'l' or 'L' => :left
+  else       => none
+}
+
+// Reads moves that are written as their directions' initials. Capitals are Castor's moves, and
+// small letters are Pollux's.
+pub fn route(letters: Str) -> List<Move> {
+  letters.bytes.map(letter => Move {
+    who: if letter is 'A'..='Z' { :castor } else { :pollux },
+    direction: direction_for(letter) else panic("that letter isn't a direction"),
+  })
 }
