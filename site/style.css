@@ -22,6 +22,15 @@
   --rate-0: #2b0a16;
 }
 
+/* The look's own controls and dialogs take the colors of the night sky. */
+:root, .dark {
+  --background: var(--panel);
+  --card: var(--panel);
+  --popover: var(--panel);
+  --border: var(--line);
+  --muted-foreground: var(--faint-ink);
+}
+
 /* Tiles of different sizes keep the stars from forming a pattern. */
 body {
   color: var(--ink);

@@ -1,9 +1,25 @@
+// Twins Out of Step, a puzzle in which stars slow the clocks around them.
 import ./board/board { Board }
-import ./rules/puzzles
+import ./commands
+import ./controls { Controls }
+import ./game
 
 view Page() {
-  <main class="dark">
-    <h1>"Twins Out of Step"</h1>
-    <Board world={puzzles.all[0].start}/>
-  </main>
+  <div class="page dark" on.keydown={commands.press(event)}>
+    <header>
+      <h1>"Twins " <span>"Out of Step"</span></h1>
+    </header>
+    <main>
+      <hgroup>
+        <h2>{game.puzzle.title}</h2>
+        <p>{game.puzzle.story}</p>
+      </hgroup>
+      <div class="stage">
+        <div class="sky">
+          <Board world={game.attempt.world} selected={game.selected} on.pick={game.pick(value)}/>
+        </div>
+        <Controls/>
+      </div>
+    </main>
+  </div>
 }

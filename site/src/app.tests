@@ -1,5 +1,5 @@
 import test_tabs { css, open_tab }
-import ./helpers { rates_in_row }
+import ./helpers { is_drawn_at, news, play, rates_in_row, square }
 
 with test_tabs
 
@@ -8,4 +8,66 @@ test "each square shows its rate" {
   expect rates_in_row(tab, 0) == "44432"
   expect rates_in_row(tab, 1) == "4443212"
   expect rates_in_row(tab, 2) == "4432101"
+}
+
+test "the arrow keys move the selected twin, and both age" {
+  tab = open_tab("/")
+  tab.press("right")
+  expect is_drawn_at(tab, "pollux", 2, 2) and is_drawn_at(tab, "castor", 1, 2)
+  expect news(tab) == "Castor aged 4 ticks, and Pollux aged 3."
+  tab.click("Switch twin")
+  tab.press("up")
+  expect is_drawn_at(tab, "pollux", 2, 2) and is_drawn_at(tab, "castor", 1, 1)
+}
+
+test "a click steps to a neighboring square, or selects the other twin" {
+  tab = open_tab("/")
+  tab.click(square(2, 2))
+  tab.click(square(3, 2))
+  tab.click(square(4, 3))
+  expect news(tab) == "Pollux goes one square at a time: up, down, left or right."
+  tab.click(square(1, 2))
+  tab.click(square(0, 2))
+  expect is_drawn_at(tab, "pollux", 3, 2) and is_drawn_at(tab, "castor", 0, 2)
+}
+
+test "a pushed star takes its slow squares along, as far as the edge" {
+  tab = open_tab("/")
+  play(tab, "rrrr")
+  expect is_drawn_at(tab, "star", 6, 2) and rates_in_row(tab, 2) == "4443210"
+  expect tab.count(css("[data-arrow]")) == 3 and tab.count(css("[data-arrow=right]")) == 0
+  play(tab, "r")
+  expect news(tab) == "A star needs a bare square to slide onto."
+
+  // The refused move isn't a step to undo.
+  tab.click("Undo")
+  expect is_drawn_at(tab, "star", 5, 2) and rates_in_row(tab, 2) == "4432101"
+}
+
+test "a meeting with the wrong twin older doesn't count" {
+  tab = open_tab("/")
+  play(tab, "RRLL")
+  expect news(tab) == "They've met with Pollux 4 ticks older, but they need Castor 4 ticks older."
+}
+
+test "starting over can be undone, even if it was pressed twice" {
+  tab = open_tab("/")
+  expect tab.is_disabled("Undo") and tab.is_disabled("Start over")
+  play(tab, "rr")
+  tab.click("Start over")
+  tab.press("r")
+  expect is_drawn_at(tab, "pollux", 1, 2)
+  tab.press("z")
+  expect is_drawn_at(tab, "pollux", 3, 2)
+}
+
+test "an undone move can be redone until another is made" {
+  tab = open_tab("/")
+  play(tab, "rr")
+  tab.press("z")
+  tab.press("y")
+  expect is_drawn_at(tab, "pollux", 3, 2)
+  tab.press("z")
+  play(tab, "u")
+  expect tab.is_disabled("Redo") and is_drawn_at(tab, "pollux", 2, 1)
 }

@@ -1,6 +1,29 @@
 import test_tabs { BrowserTab, css }
+import ./rules/moves { Move }
+import ./rules/sketch { route }
 
 // The numbers that are drawn on a row of squares, from left to right.
 pub fn rates_in_row(tab: BrowserTab, y: Int) -> Text {
   tab.texts(css("[data-square$=',{y}'] .rate")).join("")
 }
+
+pub fn square(x: Int, y: Int) -> Text { css("[data-square='{x},{y}']") }
+
+pub fn text_of(tab: BrowserTab, selector: Str) -> Text { tab.texts(css(selector)).join(" | ") }
+
+pub fn news(tab: BrowserTab) -> Text { text_of(tab, "main [role=status]") }
+
+// Whether a piece such as "castor" or "star" is drawn on a square.
+pub fn is_drawn_at(tab: BrowserTab, piece: Str, x: Int, y: Int) -> Bool {
+  tab.count(css("[data-piece={piece}][style*='translate({x * 100}px, {y * 100}px)']")) == 1
+}
+
+// Makes moves with the keyboard, and switches twins where it has to.
+pub fn play_moves(tab: BrowserTab, moves: [Move]) {
+  for move in moves {
+    if tab.count(css(".cursor.{move.who.name}")) == 0 { tab.press("x") }
+    tab.press(move.direction.name)
+  }
+}
+
+pub fn play(tab: BrowserTab, letters: Str) { play_moves(tab, route(letters)) }

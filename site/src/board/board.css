@@ -1,5 +1,10 @@
 .board { display: block; width: 100%; height: 100%; overflow: visible; user-select: none; touch-action: manipulation }
 .pieces { pointer-events: none }
+[data-square] { cursor: pointer }
+[data-square]:hover { filter: brightness(1.25) }
+
+.cursor rect { fill: none; stroke: var(--twin); stroke-width: 3.5 }
+.cursor path { fill: var(--twin); stroke: var(--night); stroke-width: 2; stroke-linejoin: round }
 
 /* A twin stands clear of his square's number, and makes room for his brother. */
 .stance { transform: translate(6px, 5px) scale(0.95) }

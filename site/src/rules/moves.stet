@@ -27,6 +27,10 @@ pub fn refusal(world: World, move: Move) -> Refusal? {
   none
 }
 
+pub fn can_move(world: World, who: Who) -> Bool {
+  Direction.all.any(direction => refusal(world, Move { who, direction }) is none)
+}
+
 // Where a twin is while a move's time passes, which is before any shuttle has carried him on.
 spec fn square_during(world: World, move: Move, who: Who) -> Square {
   if who == move.who { move.target(world) } else { world.twin(who).square }

@@ -1,0 +1,37 @@
+.page {
+  display: flex;
+  flex-direction: column;
+  gap: 1rem;
+  max-width: 92rem;
+  min-height: 100dvh;
+  margin-inline: auto;
+  padding: 1rem clamp(0.75rem, 2.5vw, 2rem) 1.25rem;
+  background: none;
+  color: var(--ink);
+  outline: none;
+}
+
+header { display: flex; flex-wrap: wrap; align-items: center; justify-content: space-between; gap: 0.5rem 1rem }
+h1 { margin: 0; font-size: 1.5rem; letter-spacing: 0; color: var(--castor) }
+h1 span { position: relative; top: 0.18em; font-style: italic; color: var(--pollux) }
+h2 { margin: 0; font-size: 1.9rem; font-weight: 400; letter-spacing: 0 }
+hgroup p { max-width: 44rem; margin: 0.25rem 0 0; font-size: 1rem; color: var(--faint-ink) }
+
+main { flex: 1; display: flex; flex-direction: column; gap: 0.75rem }
+.stage { display: flex; flex-direction: column; gap: 0.75rem }
+.sky :global(svg) { max-height: 70dvh }
+
+@media (min-width: 60rem) {
+  main { display: grid; grid-template: auto 1fr / minmax(0, 1fr) 23rem; gap: 0.75rem 2rem }
+  .stage { grid-area: 2 / 1 }
+
+  /* The board takes whatever height is left, and asks for none of its own. */
+  .sky { flex: 1; position: relative; min-height: 20rem }
+  .sky :global(svg) { position: absolute; inset: 0; margin: auto }
+}
+
+@media (max-width: 40rem) {
+  h1 { font-size: 1.25rem }
+  h2 { font-size: 1.4rem }
+  hgroup p { font-size: 0.875rem }
+}

@@ -1,0 +1,42 @@
+// The line of news under the board, and the buttons.
+import icons { Icon }
+import ./game
+import ./words
+
+pub view Controls() {
+  <p role="status" class.complaint={game.complaint is not none}>
+    {game.complaint else words.news(game.attempt, game.selected)}
+  </p>
+  <div class="buttons">
+    <Tool
+      label="Switch twin"
+      shortcut="X"
+      class="switch {game.selected.name}"
+      on.click={game.select(game.selected.brother())}
+    >
+      <Icon name={icons.arrow_left_right}/>
+    </Tool>
+    <Tool label="Undo" shortcut="Z" disabled={not game.can_undo} on.click={game.undo_move()}>
+      <Icon name={icons.undo_2}/>
+    </Tool>
+    <Tool label="Redo" shortcut="Y" disabled={not game.can_redo} on.click={game.redo_move()}>
+      <Icon name={icons.redo_2}/>
+    </Tool>
+    <Tool
+      label="Start over"
+      shortcut="R"
+      disabled={game.attempt.steps.is_empty()}
+      on.click={game.start_over()}
+    >
+      <Icon name={icons.rotate_ccw}/>
+    </Tool>
+  </div>
+}
+
+view Tool(label: Str, shortcut: Str, children: view(), ...button) {
+  <button aria-label={label} aria-keyshortcuts={shortcut} ...>
+    children()
+    {label}
+    <kbd>{shortcut}</kbd>
+  </button>
+}

@@ -1,0 +1,43 @@
+// The sentences that describe a game.
+import ./rules/journey { Journey }
+import ./rules/moves { Refusal }
+import ./rules/world { Who }
+
+pub fn ticks(count: Int) -> Text { count.with_noun("tick", "ticks") }
+
+// This reads well after "with", as in "with Pollux 3 ticks older".
+pub fn gap(castors_lead: Int) -> Text {
+  if castors_lead == 0 { return "both the same age" }
+  elder = if castors_lead > 0 { Who.castor } else { Who.pollux }
+  "{elder.label} {ticks(castors_lead.abs())} older"
+}
+
+pub table refusal(reason: Refusal) -> Str {
+  :empty_space  => "There's nothing to stand on there."
+  :gate_shut    => "That gate is shut until its own clock opens it."
+  :too_heavy    => "Only a twin who has eaten fruit can push a neutron star."
+  :star_blocked => "A star needs a bare square to slide onto."
+}
+
+// Says what has just happened, or what to do about it.
+pub fn news(journey: Journey, selected: Who) -> Text {
+  world = journey.world
+  if world.is_reunion() { return "Reunited, with {gap(world.gap())}!" }
+  if journey.steps.is_empty() {
+    return "Move {selected.label} with the arrow keys, or pick a square beside him."
+  }
+
+  if not moves.can_move(world, selected) {
+    if not moves.can_move(world, selected.brother()) {
+      return "Neither twin can move, so undo or start over."
+    }
+
+    return "{selected.label} can't step anywhere. Move {selected.brother().label} to pass the time."
+  }
+
+  if world.are_together() {
+    return "They've met with {gap(world.gap())}, but they need {gap(world.requested_gap)}."
+  }
+
+  "Castor aged {ticks(journey.last_gain(:castor))}, and Pollux aged {journey.last_gain(:pollux)}."
+}
