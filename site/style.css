@@ -11,6 +11,7 @@
   --faint-ink: #a6acd6;
   --castor: #5fe0e6;
   --pollux: #ffb45e;
+  --gold: #ffd94f;
   --good: #8df0a6;
   --bad: #ff7d8e;
 

@@ -1,13 +1,16 @@
 // Twins Out of Step, a puzzle in which stars slow the clocks around them.
+import widgets/tooltips
 import ./board/board { Board }
 import ./commands
 import ./controls { Controls }
 import ./game
+import ./picker { Picker }
 
 view Page() {
   <div class="page dark" on.keydown={commands.press(event)}>
     <header>
       <h1>"Twins " <span>"Out of Step"</span></h1>
+      <Picker/>
     </header>
     <main>
       <hgroup>
@@ -16,10 +19,16 @@ view Page() {
       </hgroup>
       <div class="stage">
         <div class="sky">
-          <Board world={game.attempt.world} selected={game.selected} on.pick={game.pick(value)}/>
+          <Board
+            key={game.puzzle_index}
+            world={game.attempt.world}
+            selected={game.selected}
+            on.pick={game.pick(value)}
+          />
         </div>
         <Controls/>
       </div>
     </main>
+    <tooltips.Tooltips/>
   </div>
 }

@@ -1,13 +1,19 @@
 // The game that's being played, and everything that a player can do to it.
+import storage
 import extra/undo
 import ./rules/grid { Direction, Square }
 import ./rules/journey { Journey }
 import ./rules/moves { Move }
-import ./rules/puzzles
+import ./rules/progress { Progress }
+import ./rules/puzzles { Puzzle }
 import ./rules/world { Who }
 import ./words
 
-pub var puzzle_index = 0
+live saved = storage.slot("twins-out-of-step", Progress {})
+
+pub var puzzle_index: Int =
+  puzzles.all.find_where(it => it.title == @saved.value.last_opened) else 0
+
 pub live puzzle = puzzles.all[@puzzle_index]
 
 pub var attempt = Journey(@puzzle.start)
@@ -23,6 +29,24 @@ pub live is_won = @attempt.world.is_reunion()
 pub live can_undo = @history.can_undo()
 pub live can_redo = @history.can_redo()
 
+pub fn fewest_moves(solved: Puzzle) -> Int? { @saved.value.fewest_moves.get(solved.title) }
+
+pub fn open(index: Int) {
+  if index == @puzzle_index { return }
+  @puzzle_index = index
+  @attempt = Journey(@puzzle.start)
+  @history.clear()
+  select(@puzzle.solution[0].who)
+
+  title = copy @puzzle.title
+  @saved.change(it => it.last_opened = copy title)
+}
+
+fn record_score() {
+  (title, move_count) = (copy @puzzle.title, @attempt.steps.size)
+  @saved.change(it => it.record(title, move_count))
+}
+
 pub fn select(who: Who) {
   @selected = who
   @complaint = none
@@ -35,6 +59,7 @@ pub fn step(direction: Direction) {
   if @attempt.play(move) {
     @history.record(before)
     @complaint = none
+    if @is_won { record_score() }
   } else {
     @complaint = moves.refusal(@attempt.world, move).map(reason => "{words.refusal(reason)}")
   }

@@ -1,6 +1,12 @@
-import test_tabs { BrowserTab, css }
+import test_tabs { BrowserTab, css, open_tab }
 import ./rules/moves { Move }
 import ./rules/sketch { route }
+
+pub fn open_puzzle(number: Int) -> BrowserTab {
+  tab = open_tab("/")
+  tab.click("Puzzle {number}")
+  tab
+}
 
 // The numbers that are drawn on a row of squares, from left to right.
 pub fn rates_in_row(tab: BrowserTab, y: Int) -> Text {

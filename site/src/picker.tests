@@ -1,0 +1,52 @@
+import test_tabs { BrowserTab, open_tab }
+import ./helpers { news, open_puzzle, play, text_of }
+
+with test_tabs
+
+fn tip(tab: BrowserTab, number: Int) -> Text? { tab.attribute("Puzzle {number}", "data-tip") }
+
+test "another puzzle starts afresh, and is still open after a reload" {
+  tab = open_tab("/")
+  play(tab, "rr")
+  tab.click("Puzzle 3")
+  expect tab.is_disabled("Undo")
+  tab.reload()
+  expect text_of(tab, "main h2") == "Catching Up"
+}
+
+test "choosing the puzzle that's open loses no moves" {
+  tab = open_tab("/")
+  play(tab, "rr")
+  tab.click("Puzzle 1")
+  expect news(tab) == "Castor aged 4 ticks, and Pollux aged 2."
+}
+
+test "the best score is the one that's kept" {
+  tab = open_tab("/")
+  expect tip(tab, 1) == "The Twin Paradox: not solved yet"
+  for (letters, standing) in [
+    ("udrrll", "solved"), ("rrll", "solved at par"), ("udrrll", "solved at par"),
+  ] {
+    play(tab, letters)
+    tab.reload()
+    expect tip(tab, 1) == "The Twin Paradox: {standing}"
+  }
+}
+
+test "two tabs play their own puzzles, and keep each other's scores" {
+  first = open_tab("/")
+  play(first, "rr")
+  second = open_puzzle(2)
+  play(second, "RRRRRD")
+  play(first, "ll")
+  first.reload()
+  expect tip(first, 1) == "The Twin Paradox: solved at par"
+  expect tip(first, 2) == "Heavy Lifting: solved at par"
+}
+
+test "a save that makes no sense opens the first puzzle" {
+  tab = open_puzzle(2)
+  tab.store(:local, "twins-out-of-step", each("nonsense", `{"last_opened":"Gone"}`))
+  tab.reload()
+  expect text_of(tab, "main h2") == "The Twin Paradox"
+}
