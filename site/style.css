@@ -45,3 +45,13 @@ body {
 
 .castor { --twin: var(--castor) }
 .pollux { --twin: var(--pollux) }
+
+.panel { padding: 0.8rem 1rem; border: 1px solid var(--line); border-radius: 0.9rem; background: var(--panel) }
+
+.panel h3 {
+  margin: 0 0 0.4rem;
+  color: var(--faint-ink);
+  font: 600 0.7rem var(--font-sans);
+  letter-spacing: 0.12em;
+  text-transform: uppercase;
+}

@@ -18,12 +18,13 @@ h2 { margin: 0; font-size: 1.9rem; font-weight: 400; letter-spacing: 0 }
 hgroup p { max-width: 44rem; margin: 0.25rem 0 0; font-size: 1rem; color: var(--faint-ink) }
 
 main { flex: 1; display: flex; flex-direction: column; gap: 0.75rem }
-.stage { display: flex; flex-direction: column; gap: 0.75rem }
+.stage, .instruments { display: flex; flex-direction: column; gap: 0.75rem }
 .sky :global(svg) { max-height: 70dvh }
 
 @media (min-width: 60rem) {
   main { display: grid; grid-template: auto 1fr / minmax(0, 1fr) 23rem; gap: 0.75rem 2rem }
   .stage { grid-area: 2 / 1 }
+  .instruments { grid-area: 1 / 2 / 3 }
 
   /* The board takes whatever height is left, and asks for none of its own. */
   .sky { flex: 1; position: relative; min-height: 20rem }

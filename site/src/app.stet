@@ -4,6 +4,7 @@ import ./board/board { Board }
 import ./commands
 import ./controls { Controls }
 import ./game
+import ./panels/timetable { Timetable }
 import ./picker { Picker }
 
 view Page() {
@@ -27,6 +28,9 @@ view Page() {
           />
         </div>
         <Controls/>
+      </div>
+      <div class="instruments">
+        <Timetable world={game.attempt.world}/>
       </div>
     </main>
     <tooltips.Tooltips/>

@@ -3,6 +3,7 @@ import ../rules/grid { Direction, Square }
 import ../rules/moves { Move }
 import ../rules/world { Who, World }
 import ./geometry { At, square_size }
+import ./machine_sprites { Countdown, GateSprite, ShuttleSprite, TreeSprite }
 import ./star { StarSprite }
 import ./tile { Tile }
 import ./twin { TwinSprite }
@@ -27,6 +28,7 @@ pub view Board(world: World, selected: Who, on.pick: Square) {
       </At>
     }
     <g class="pieces">
+      <Machines world={world}/>
       for i, star in world.stars key i {
         <At square={star.square} data-piece="star">
           <StarSprite kind={star.kind} clock={star.clock}/>
@@ -34,8 +36,36 @@ pub view Board(world: World, selected: Who, on.pick: Square) {
       }
       for who in Who.all { <PlacedTwin world={world} who={who}/> }
       if not world.is_reunion() { <Cursor world={world} who={selected}/> }
+      <Countdowns world={world}/>
     </g>
   </svg>
+}
+
+view Machines(world: World) {
+  for i, gate in world.gates key i {
+    <At square={gate.square} data-piece="gate"><GateSprite gate={gate}/></At>
+  }
+  for i, shuttle in world.shuttles key i {
+    <At square={shuttle.square()} data-piece="shuttle"><ShuttleSprite shuttle={shuttle}/></At>
+  }
+  for i, tree in world.trees key i {
+    <At square={tree.square} data-piece="tree"><TreeSprite tree={tree}/></At>
+  }
+}
+
+// These are drawn apart from their machines, so that a twin never hides one.
+view Countdowns(world: World) {
+  for i, gate in world.gates key i {
+    <At square={gate.square}><Countdown ticks={gate.ticks_to_change()}/></At>
+  }
+  for i, shuttle in world.shuttles key i {
+    <At square={shuttle.square()}><Countdown ticks={shuttle.ticks_to_advance()}/></At>
+  }
+  for i, tree in world.trees key i {
+    if not tree.is_ripe() {
+      <At square={tree.square}><Countdown ticks={tree.ticks_to_ripen()}/></At>
+    }
+  }
 }
 
 view PlacedTwin(world: World, who: Who) {

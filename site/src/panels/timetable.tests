@@ -1,0 +1,55 @@
+import test_tabs { css }
+import ../helpers { is_drawn_at, news, open_puzzle, play, text_of }
+
+with test_tabs
+
+test "a gate counts down, opens and lets a twin in" {
+  tab = open_puzzle(4)
+  play(tab, "rrr")
+  expect news(tab) == "That gate is shut until its own clock opens it."
+  expect text_of(tab, "li strong, li small") == "Gate opens in 6 ticks | clock 6, rate 3"
+  expect text_of(tab, ".countdown") == "6" and tab.count(css(".board .gate.open")) == 0
+  expect tab.count(css(".strip span")) == 20 and tab.count(css(".strip .ready")) == 8
+  expect tab.count(css(".strip .now:nth-child(7)")) == 1
+
+  play(tab, "UD")
+  expect text_of(tab, "li strong") == "Gate shuts in 8 ticks"
+  expect tab.count(css(".board .gate.open")) == 1 and tab.count(css(".strip .ready.now")) == 1
+  play(tab, "r")
+  expect is_drawn_at(tab, "pollux", 4, 2)
+}
+
+test "a gate where time has stopped waits until a star is pushed away" {
+  tab = open_puzzle(5)
+  play(tab, "rlrlR")
+  expect text_of(tab, "li strong, li small") == "Gate opens in 4 ticks | clock 0, rate 0"
+  play(tab, "R")
+  expect text_of(tab, "li strong, li small") == "Gate opens in 3 ticks | clock 1, rate 1"
+}
+
+test "a shuttle carries one twin while the other walks" {
+  tab = open_puzzle(6)
+  expect text_of(tab, ".track .rate") == "4 | 4 | 4"
+  play(tab, "RuR")
+  expect is_drawn_at(tab, "castor", 4, 1) and is_drawn_at(tab, "shuttle", 4, 1)
+  expect news(tab) == "Castor can't step anywhere. Move Pollux to pass the time."
+  play(tab, "d")
+  expect is_drawn_at(tab, "castor", 5, 1) and is_drawn_at(tab, "shuttle", 5, 1)
+
+  // Pollux has pushed the star near the far dock, so the shuttle lingers there.
+  play(tab, "R")
+  expect text_of(tab, "li strong, li small") == "Shuttle moves in 1 tick | clock 27, rate 3"
+  expect text_of(tab, ".countdown") == "1"
+}
+
+test "a twin who is under the tree as it ripens gets its fruit" {
+  tab = open_puzzle(7)
+  play(tab, "RRUU")
+  expect text_of(tab, "li strong, li small") == "Fruit ripens in 4 ticks | clock 16, rate 4"
+  expect text_of(tab, ".countdown") == "4" and tab.count(css(".board .twin .fruit")) == 0
+  play(tab, "u")
+  expect text_of(tab, "li strong") == "Fruit is ripe" and text_of(tab, ".countdown") == ""
+  expect tab.count(css(".board .twin.castor .fruit")) == 1
+  play(tab, "ll")
+  expect news(tab) == "Only a twin who has eaten fruit can push a neutron star."
+}
