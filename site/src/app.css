@@ -17,14 +17,18 @@ h1 span { position: relative; top: 0.18em; font-style: italic; color: var(--poll
 h2 { margin: 0; font-size: 1.9rem; font-weight: 400; letter-spacing: 0 }
 hgroup p { max-width: 44rem; margin: 0.25rem 0 0; font-size: 1rem; color: var(--faint-ink) }
 
-main { flex: 1; display: flex; flex-direction: column; gap: 0.75rem }
-.stage, .instruments { display: flex; flex-direction: column; gap: 0.75rem }
+main, .stage, .records { display: flex; flex-direction: column; gap: 0.75rem }
 .sky :global(svg) { max-height: 70dvh }
 
+/* In one column, the request goes above the board and the other panels go below it. */
+.column { display: contents }
+.stage { order: 1 }
+.records { order: 2 }
+
 @media (min-width: 60rem) {
-  main { display: grid; grid-template: auto 1fr / minmax(0, 1fr) 23rem; gap: 0.75rem 2rem }
-  .stage { grid-area: 2 / 1 }
-  .instruments { grid-area: 1 / 2 / 3 }
+  main { flex: 1; display: grid; grid-template-columns: minmax(0, 1fr) 24rem; gap: 2rem }
+  .column { display: flex; flex-direction: column; gap: 0.75rem }
+  .stage { flex: 1 }
 
   /* The board takes whatever height is left, and asks for none of its own. */
   .sky { flex: 1; position: relative; min-height: 20rem }

@@ -4,6 +4,7 @@ import ./board/board { Board }
 import ./commands
 import ./controls { Controls }
 import ./game
+import ./panels/request { Request }
 import ./panels/timetable { Timetable }
 import ./picker { Picker }
 
@@ -14,25 +15,38 @@ view Page() {
       <Picker/>
     </header>
     <main>
-      <hgroup>
-        <h2>{game.puzzle.title}</h2>
-        <p>{game.puzzle.story}</p>
-      </hgroup>
-      <div class="stage">
-        <div class="sky">
-          <Board
-            key={game.puzzle_index}
-            world={game.attempt.world}
-            selected={game.selected}
-            on.pick={game.pick(value)}
-          />
-        </div>
-        <Controls/>
-      </div>
-      <div class="instruments">
-        <Timetable world={game.attempt.world}/>
-      </div>
+      <Stage/>
+      <Instruments/>
     </main>
     <tooltips.Tooltips/>
+  </div>
+}
+
+view Stage() {
+  <div class="column">
+    <hgroup>
+      <h2>{game.puzzle.title}</h2>
+      <p>{game.puzzle.story}</p>
+    </hgroup>
+    <div class="stage">
+      <div class="sky">
+        <Board
+          key={game.puzzle_index}
+          world={game.attempt.world}
+          selected={game.selected}
+          on.pick={game.pick(value)}
+        />
+      </div>
+      <Controls/>
+    </div>
+  </div>
+}
+
+view Instruments() {
+  <div class="column">
+    <Request world={game.attempt.world} selected={game.selected} on.select={game.select(value)}/>
+    <div class="records">
+      <Timetable world={game.attempt.world}/>
+    </div>
   </div>
 }

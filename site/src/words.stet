@@ -1,7 +1,7 @@
 // The sentences that describe a game.
 import ./rules/journey { Journey }
 import ./rules/moves { Refusal }
-import ./rules/world { Who }
+import ./rules/world { Who, World }
 
 pub fn ticks(count: Int) -> Text { count.with_noun("tick", "ticks") }
 
@@ -10,6 +10,16 @@ pub fn gap(castors_lead: Int) -> Text {
   if castors_lead == 0 { return "both the same age" }
   elder = if castors_lead > 0 { Who.castor } else { Who.pollux }
   "{elder.label} {ticks(castors_lead.abs())} older"
+}
+
+// Says what's still to be done.
+pub fn advice(world: World) -> Text {
+  shortfall = world.requested_gap - world.gap()
+  if world.is_reunion() { return "The gap is exact, and they're together." }
+  if shortfall == 0 { return "The gap is exact. Keep it so until they meet." }
+
+  behind = if shortfall > 0 { Who.castor } else { Who.pollux }
+  "{behind.label} has to gain {ticks(shortfall.abs())} on {behind.brother().label}."
 }
 
 pub table refusal(reason: Refusal) -> Str {

@@ -30,3 +30,7 @@ pub view TwinSprite(who: Who, twin: Twin) {
     }
   </g>
 }
+
+pub view Portrait(who: Who, twin: Twin) {
+  <svg viewBox="-40 -48 80 100" aria-hidden="true"><TwinSprite who={who} twin={twin}/></svg>
+}
