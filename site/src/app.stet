@@ -4,6 +4,7 @@ import ./board/board { Board }
 import ./commands
 import ./controls { Controls }
 import ./game
+import ./panels/chart { Chart }
 import ./panels/request { Request }
 import ./panels/timetable { Timetable }
 import ./picker { Picker }
@@ -47,6 +48,10 @@ view Instruments() {
     <Request world={game.attempt.world} selected={game.selected} on.select={game.select(value)}/>
     <div class="records">
       <Timetable world={game.attempt.world}/>
+      <section class="panel">
+        <h3>"Two lives"</h3>
+        <Chart journey={game.attempt}/>
+      </section>
     </div>
   </div>
 }
