@@ -14,8 +14,11 @@
 header { display: flex; flex-wrap: wrap; align-items: center; justify-content: space-between; gap: 0.5rem 1rem }
 h1 { margin: 0; font-size: 1.5rem; letter-spacing: 0; color: var(--castor) }
 h1 span { position: relative; top: 0.18em; font-style: italic; color: var(--pollux) }
-h2 { margin: 0; font-size: 1.9rem; font-weight: 400; letter-spacing: 0 }
-hgroup p { max-width: 44rem; margin: 0.25rem 0 0; font-size: 1rem; color: var(--faint-ink) }
+h2 { margin: 0; font: 2rem / 1.2 var(--font-heading); letter-spacing: 0 }
+hgroup { display: grid; grid-template-columns: 1fr auto; align-items: baseline; gap: 0.25rem 0.5rem }
+hgroup p { margin: 0; color: var(--faint-ink) }
+.tally { font-variant-numeric: tabular-nums }
+.story { grid-column: span 2; max-width: 46rem; font-size: 1rem }
 
 main, .stage, .records { display: flex; flex-direction: column; gap: 0.75rem }
 .sky :global(svg) { max-height: 70dvh }
@@ -38,5 +41,6 @@ main, .stage, .records { display: flex; flex-direction: column; gap: 0.75rem }
 @media (max-width: 40rem) {
   h1 { font-size: 1.25rem }
   h2 { font-size: 1.4rem }
-  hgroup p { font-size: 0.875rem }
+  .story { font-size: 0.875rem }
+  .tally { font-size: 0.75rem }
 }

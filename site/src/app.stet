@@ -8,6 +8,7 @@ import ./panels/chart { Chart }
 import ./panels/request { Request }
 import ./panels/timetable { Timetable }
 import ./picker { Picker }
+import ./reunion { Reunion }
 
 view Page() {
   <div class="page dark" on.keydown={commands.press(event)}>
@@ -19,6 +20,7 @@ view Page() {
       <Stage/>
       <Instruments/>
     </main>
+    if game.is_won { <Reunion/> }
     <tooltips.Tooltips/>
   </div>
 }
@@ -27,7 +29,11 @@ view Stage() {
   <div class="column">
     <hgroup>
       <h2>{game.puzzle.title}</h2>
-      <p>{game.puzzle.story}</p>
+      <p class="tally">
+        "Move {game.attempt.steps.size} · par {game.puzzle.par()}"
+        if game.fewest_moves(game.puzzle) is some(best) { " · best {best}" }
+      </p>
+      <p class="story">{game.puzzle.story}</p>
     </hgroup>
     <div class="stage">
       <div class="sky">

@@ -29,6 +29,11 @@ pub live is_won = @attempt.world.is_reunion()
 pub live can_undo = @history.can_undo()
 pub live can_redo = @history.can_redo()
 
+// The search goes on from this puzzle, and then comes round to any that were skipped.
+pub live next_unsolved = List
+  .filled_by(puzzles.all.size, i => (@puzzle_index + i) % puzzles.all.size)
+  .first_where(index => index != @puzzle_index and fewest_moves(puzzles.all[index]) is none)
+
 pub fn fewest_moves(solved: Puzzle) -> Int? { @saved.value.fewest_moves.get(solved.title) }
 
 pub fn open(index: Int) {

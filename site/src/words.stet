@@ -51,3 +51,8 @@ pub fn news(journey: Journey, selected: Who) -> Text {
 
   "Castor aged {ticks(journey.last_gain(:castor))}, and Pollux aged {journey.last_gain(:pollux)}."
 }
+
+pub fn score(move_count: Int, par: Int) -> Text {
+  taken = move_count.with_noun("move", "moves")
+  if move_count > par { "{taken}. It can be done in {par}." } else { "★ {taken}, which makes par." }
+}

@@ -5,6 +5,7 @@
 
 .cursor rect { fill: none; stroke: var(--twin); stroke-width: 3.5 }
 .cursor path { fill: var(--twin); stroke: var(--night); stroke-width: 2; stroke-linejoin: round }
+.ripple { fill: #ffd94f12; stroke: #ffd94f90; stroke-width: 2 }
 
 /* A twin stands clear of his square's number, and makes room for his brother. */
 .stance { transform: translate(6px, 5px) scale(0.95) }
@@ -13,4 +14,9 @@
 
 @media (prefers-reduced-motion: no-preference) {
   .stance { transition: transform 220ms }
+  .ripple { animation: spread 800ms ease-out }
+}
+
+@keyframes spread {
+  from { transform: scale(0.1); opacity: 0 }
 }

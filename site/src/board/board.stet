@@ -35,7 +35,13 @@ pub view Board(world: World, selected: Who, on.pick: Square) {
         </At>
       }
       for who in Who.all { <PlacedTwin world={world} who={who}/> }
-      if not world.is_reunion() { <Cursor world={world} who={selected}/> }
+      if world.is_reunion() {
+        <At square={world.castor.square}>
+          for radius in [56, 72, 88] { <circle class="ripple" r={radius}/> }
+        </At>
+      } else {
+        <Cursor world={world} who={selected}/>
+      }
       <Countdowns world={world}/>
     </g>
   </svg>

@@ -1,0 +1,45 @@
+// What a player sees on solving a puzzle.
+import widgets/dialog
+import ./board/twin { Portrait }
+import ./game
+import ./panels/chart { Chart }
+import ./rules/puzzles
+import ./rules/world { Who }
+import ./words
+
+// This is drawn for as long as the twins are reunited.
+pub view Reunion() {
+  var is_open = false
+
+  // The twins get a moment together on the board before the dialog covers them.
+  task open_soon {
+    await sleep(900ms)
+    @is_open = true
+  }
+
+  if not @is_open { return }
+
+  world = game.attempt.world
+
+  <dialog.Dialog class="reunion" aria-label="Reunited" on.close={@is_open = false}>
+    <div class="portraits">
+      for who in Who.all { <Portrait who={who} twin={world.twin(who)}/> }
+    </div>
+    <h2>"Reunited"</h2>
+    <p class="ages">
+      "Castor is {words.ticks(world.castor.clock)} old, and Pollux is {world.pollux.clock}."
+    </p>
+    <p class="score">{words.score(game.attempt.steps.size, game.puzzle.par())}</p>
+    <Chart journey={game.attempt}/>
+    if game.next_unsolved is none {
+      <p class="score">"You've solved all {puzzles.all.size} puzzles."</p>
+    }
+    <div class="choices">
+      <button on.click={@is_open = false}>"See the board"</button>
+      <button on.click={game.start_over()}>"Play again"</button>
+      if game.next_unsolved is some(index) {
+        <button class="primary" autofocus on.click={game.open(index)}>"Next puzzle"</button>
+      }
+    </div>
+  </dialog.Dialog>
+}
