@@ -32,7 +32,7 @@ pub data Shuttle {
 pub fn Shuttle.stop(self, steps: Int) -> Square { @dock.toward(@heading, steps: steps) }
 
 // How many squares the shuttle has gone on its present round trip.
-fn Shuttle.leg(self) -> Int { (@clock / @pace) % (2 * @reach) }
+pub fn Shuttle.leg(self) -> Int { (@clock / @pace) % (2 * @reach) }
 
 pub fn Shuttle.is_outbound(self) -> Bool { @leg() < @reach }
 
