@@ -4,6 +4,7 @@ import ./board/board { Board }
 import ./commands
 import ./controls { Controls }
 import ./game
+import ./hint
 import ./panels/chart { Chart }
 import ./panels/request { Request }
 import ./panels/timetable { Timetable }
@@ -41,6 +42,7 @@ view Stage() {
           key={game.puzzle_index}
           world={game.attempt.world}
           selected={game.selected}
+          suggestion={hint.move}
           on.pick={game.pick(value)}
         />
       </div>

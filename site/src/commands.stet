@@ -1,9 +1,10 @@
 // The keyboard.
 import widgets/shortcuts { Command }
 import ./game
+import ./hint
 import ./rules/grid { Direction }
 
-pub type Action = step(Direction) | switch_twin | undo | redo | start_over
+pub type Action = step(Direction) | switch_twin | undo | redo | start_over | hint
 
 pub const all: List<Command<Action>> = [
   Command { id: :step(:up), label: "Step up", keys: "up" },
@@ -14,6 +15,7 @@ pub const all: List<Command<Action>> = [
   Command { id: :undo, label: "Undo", keys: "z" },
   Command { id: :redo, label: "Redo", keys: "y" },
   Command { id: :start_over, label: "Start over", keys: "r" },
+  Command { id: :hint, label: "Hint", keys: "h" },
 ]
 
 var listener = shortcuts.Listener()
@@ -26,5 +28,6 @@ pub fn press(event: KeyEvent) {
     :undo => game.undo_move()
     :redo => game.redo_move()
     :start_over => game.start_over()
+    :hint => hint.ask()
   }
 }

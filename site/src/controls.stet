@@ -1,11 +1,12 @@
 // The line of news under the board, and the buttons.
 import icons { Icon }
 import ./game
+import ./hint
 import ./words
 
 pub view Controls() {
   <p role="status" class.complaint={game.complaint is not none}>
-    {game.complaint else words.news(game.attempt, game.selected)}
+    {game.complaint else hint.shown?.text() else words.news(game.attempt, game.selected)}
   </p>
   <div class="buttons">
     <Tool
@@ -29,6 +30,9 @@ pub view Controls() {
       on.click={game.start_over()}
     >
       <Icon name={icons.rotate_ccw}/>
+    </Tool>
+    <Tool label="Hint" shortcut="H" disabled={game.is_won} on.click={hint.ask()}>
+      <Icon name={icons.lightbulb}/>
     </Tool>
   </div>
 }

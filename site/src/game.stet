@@ -19,6 +19,9 @@ pub live puzzle = puzzles.all[@puzzle_index]
 pub var attempt = Journey(@puzzle.start)
 var history = undo.History<Journey>.new()
 
+// This goes up at every change to the attempt, including an undo.
+pub var turn = 0
+
 // The twin who will make the next move.
 pub var selected = @puzzle.solution[0].who
 
@@ -42,6 +45,7 @@ pub fn open(index: Int) {
   @attempt = Journey(@puzzle.start)
   @history.clear()
   select(@puzzle.solution[0].who)
+  begin_turn()
 
   title = copy @puzzle.title
   @saved.change(it => it.last_opened = copy title)
@@ -52,9 +56,16 @@ fn record_score() {
   @saved.change(it => it.record(title, move_count))
 }
 
+fn begin_turn() {
+  @turn += 1
+  clear_complaint()
+}
+
+pub fn clear_complaint() { @complaint = none }
+
 pub fn select(who: Who) {
   @selected = who
-  @complaint = none
+  clear_complaint()
 }
 
 pub fn step(direction: Direction) {
@@ -63,7 +74,7 @@ pub fn step(direction: Direction) {
   before = copy @attempt
   if @attempt.play(move) {
     @history.record(before)
-    @complaint = none
+    begin_turn()
     if @is_won { record_score() }
   } else {
     @complaint = moves.refusal(@attempt.world, move).map(reason => "{words.refusal(reason)}")
@@ -85,13 +96,11 @@ pub fn pick(square: Square) {
 }
 
 pub fn undo_move() {
-  @history.undo(edit @attempt)
-  @complaint = none
+  if @history.undo(edit @attempt) { begin_turn() }
 }
 
 pub fn redo_move() {
-  @history.redo(edit @attempt)
-  @complaint = none
+  if @history.redo(edit @attempt) { begin_turn() }
 }
 
 // This can be undone, so a slip of the finger loses nothing.
@@ -99,5 +108,5 @@ pub fn start_over() {
   if @attempt.steps.is_empty() { return }
   @history.record(@attempt)
   @attempt = Journey(@puzzle.start)
-  @complaint = none
+  begin_turn()
 }

@@ -5,6 +5,7 @@
 
 .cursor rect { fill: none; stroke: var(--twin); stroke-width: 3.5 }
 .cursor path { fill: var(--twin); stroke: var(--night); stroke-width: 2; stroke-linejoin: round }
+.suggestion { fill: #ffd94f30; stroke: var(--gold); stroke-width: 5; stroke-dasharray: 13 8 }
 .ripple { fill: #ffd94f12; stroke: #ffd94f90; stroke-width: 2 }
 
 /* A twin stands clear of his square's number, and makes room for his brother. */

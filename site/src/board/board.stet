@@ -10,7 +10,7 @@ import ./twin { TwinSprite }
 
 const margin = 12
 
-pub view Board(world: World, selected: Who, on.pick: Square) {
+pub view Board(world: World, selected: Who, suggestion: Move?, on.pick: Square) {
   tracks = world.shuttles.flat_map(shuttle => shuttle.track())
   corner = -square_size / 2 - margin
   width = world.decks.width() * square_size + 2 * margin
@@ -41,6 +41,9 @@ pub view Board(world: World, selected: Who, on.pick: Square) {
         </At>
       } else {
         <Cursor world={world} who={selected}/>
+      }
+      if suggestion is some(move) {
+        <At square={move.target(world)} data-piece="hint"><circle class="suggestion" r="40"/></At>
       }
       <Countdowns world={world}/>
     </g>

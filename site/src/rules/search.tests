@@ -2,7 +2,7 @@ import ./journey { Journey }
 import ./puzzles
 import ./sketch { sketch }
 
-// The last puzzle takes more effort than a hint is allowed, which hint.tests relies on.
+// The last puzzle takes more effort than a hint is allowed.
 test "a search solves each of the earlier puzzles from its start" {
   start = puzzles.all[each(0..puzzles.all.size - 1)].start
   var search = Search(start), journey = Journey(start)

@@ -1,0 +1,75 @@
+// Hints, which point out one move at a time.
+import ./game
+import ./rules/moves { Move }
+import ./rules/search { Search }
+
+const leads_per_frame = 200
+const most_frames = 100
+
+// `lost` has the number of the latest move from which a way on is known.
+pub type Hint = thinking | move(Move) | lost(Int)
+
+// A hint is about one turn, and lapses as soon as the game has changed.
+var latest: (Int, Hint)? = none
+
+pub live shown: Hint? = if @latest is some((turn, hint)) and turn == game.turn {
+  hint
+} else {
+  none
+}
+
+pub live move: Move? = if @shown is some(:move(suggested)) { suggested } else { none }
+
+// The whole route that was last found in each puzzle. A player who follows the hints stays on it,
+// where a fresh search at each move could lead in circles.
+var found_routes = Map<Int, List<Move>>()
+
+fn shared_length(a: [Move], b: [Move]) -> Int {
+  var length = 0
+  while length < min(a.size, b.size) and a[length] == b[length] { length += 1 }
+  length
+}
+
+fn suggest(suggested: Move) {
+  game.select(suggested.who)
+  @latest = (game.turn, :move(suggested))
+}
+
+pub action ask() {
+  restart if running
+
+  if game.is_won { return }
+  played = game.attempt.steps.map(step => step.move)
+  routes = [game.puzzle.solution, @found_routes.get(game.puzzle_index) else []]
+  if routes.first_where(
+    route => route.size > played.size and shared_length(route, played) == played.size
+  ) is some(route) {
+    suggest(route[played.size])
+    return
+  }
+
+  turn = copy game.turn
+  @latest = (turn, :thinking)
+  game.clear_complaint()
+  var search = Search(game.attempt.world)
+  for _ in 0..most_frames {
+    _ = await Window.next_frame()
+    if game.turn != turn { return }
+    if search.advance(leads_per_frame) is some(rest) {
+      @found_routes[game.puzzle_index] = played + rest
+      suggest(rest[0])
+      return
+    }
+  }
+
+  @latest = (turn, :lost(max(shared_length(routes[0], played), shared_length(routes[1], played))))
+}
+
+pub fn Hint.text(self) -> Text {
+  match self {
+    :thinking => "Looking for a way…"
+    :move(suggested) => "Try moving {suggested.who.label} {suggested.direction.name}."
+    :lost(0) => "No way turned up from here. Start over, and ask again."
+    :lost(known) => "No way turned up from here. Undo back to move {known}, and ask again."
+  }
+}
