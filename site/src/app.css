@@ -12,6 +12,7 @@
 }
 
 header { display: flex; flex-wrap: wrap; align-items: center; justify-content: space-between; gap: 0.5rem 1rem }
+.extras { display: flex }
 h1 { margin: 0; font-size: 1.5rem; letter-spacing: 0; color: var(--castor) }
 h1 span { position: relative; top: 0.18em; font-style: italic; color: var(--pollux) }
 h2 { margin: 0; font: 2rem / 1.2 var(--font-heading); letter-spacing: 0 }

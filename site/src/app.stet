@@ -1,9 +1,11 @@
 // Twins Out of Step, a puzzle in which stars slow the clocks around them.
+import icons { Icon }
 import widgets/tooltips
 import ./board/board { Board }
 import ./commands
 import ./controls { Controls }
 import ./game
+import ./help { Help }
 import ./hint
 import ./panels/chart { Chart }
 import ./panels/request { Request }
@@ -13,10 +15,7 @@ import ./reunion { Reunion }
 
 view Page() {
   <div class="page dark" on.keydown={commands.press(event)}>
-    <header>
-      <h1>"Twins " <span>"Out of Step"</span></h1>
-      <Picker/>
-    </header>
+    <Header/>
     <main>
       <Stage/>
       <Instruments/>
@@ -24,6 +23,21 @@ view Page() {
     if game.is_won { <Reunion/> }
     <tooltips.Tooltips/>
   </div>
+}
+
+view Header() {
+  var shows_help = false
+
+  <header>
+    <h1>"Twins " <span>"Out of Step"</span></h1>
+    <Picker/>
+    <div class="extras">
+      <button class="ghost" on.click={@shows_help = true}>
+        <Icon name={icons.book_open}/>"How to play"
+      </button>
+    </div>
+  </header>
+  if @shows_help { <Help on.close={@shows_help = false}/> }
 }
 
 view Stage() {

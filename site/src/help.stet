@@ -1,0 +1,78 @@
+// The rules, for a player.
+import widgets/dialog
+import widgets/shortcuts
+import ./board/machine_sprites { Countdown, GateSprite, ShuttleSprite, TreeSprite }
+import ./board/star { StarSprite }
+import ./board/tile { Tile }
+import ./commands
+import ./rules/gravity { StarKind }
+import ./rules/grid { Square }
+import ./rules/machines { Gate, Shuttle, Tree }
+
+const anywhere = Square(0, 0)
+
+pub view Help(on.close) {
+  <dialog.Dialog class="help" aria-label="How to play" on.close={on.close()}>
+    <div class="top">
+      <h2>"How to play"</h2>
+      <button on.click={on.close()}>"Close"</button>
+    </div>
+    <p>
+      "Bring Castor and Pollux to one square, with exactly the requested gap in their ages. "
+      "A move steps one twin, who pushes any star in his way. Then everything ages."
+    </p>
+    <div class="legend">
+      <Gravity/>
+      <Machines/>
+    </div>
+    <shortcuts.Sheet class="keys" commands={commands.all}/>
+  </dialog.Dialog>
+}
+
+view Gravity() {
+  <Entry name="Rate">
+    view picture() { <Tile rate={3}/> }
+    "A clock gains its square's number of ticks with each move. A push changes the numbers first."
+  </Entry>
+  for kind in StarKind.all {
+    <Entry name={kind.label}>
+      view picture() { <StarSprite kind={kind}/> }
+      "It takes {kind.mass - 1} off the squares beside it, and one less for each step further."
+      if kind.needs_strength { " Pushing it takes fruit." }
+    </Entry>
+  }
+}
+
+view Machines() {
+  <Entry name="Countdown">
+    view picture() {
+      <g transform="scale(1.8) translate(-31 36)"><Countdown ticks={6}/></g>
+    }
+    "The ticks that a machine's own clock has to gain before it next acts."
+  </Entry>
+  <Entry name="Gate">
+    view picture() {
+      <GateSprite gate={Gate { square: anywhere, shut_for: 1, open_for: 1 }}/>
+    }
+    "A twin can step in while it's open, and can always step out. Stars don't fit."
+  </Entry>
+  <Entry name="Shuttle">
+    view picture() {
+      <ShuttleSprite shuttle={Shuttle { dock: anywhere, heading: :right, reach: 1, pace: 4 }}/>
+    }
+    "It goes to and fro across empty space. It and its riders age first, and then it moves."
+  </Entry>
+  <Entry name="Fruit tree">
+    view picture() {
+      <TreeSprite tree={Tree { square: anywhere, ripe_at: 1, clock: 1 }}/>
+    }
+    "A twin who is under it when it's ripe is strong from then on."
+  </Entry>
+}
+
+view Entry(name: Str, picture: view(), children: view()) {
+  <div class="entry">
+    <svg viewBox="-50 -50 100 100" aria-hidden="true">picture()</svg>
+    <p><strong>{name}</strong> children()</p>
+  </div>
+}
