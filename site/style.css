@@ -28,6 +28,9 @@
   --background: var(--panel);
   --card: var(--panel);
   --popover: var(--panel);
+  --secondary: #232958;
+  --accent: #2e3570;
+  --muted: #232958;
   --border: var(--line);
   --muted-foreground: var(--faint-ink);
 }

@@ -54,7 +54,7 @@ view Stage() {
       <div class="sky">
         <Board
           key={game.puzzle_index}
-          world={game.attempt.world}
+          journey={game.attempt}
           selected={game.selected}
           suggestion={hint.move}
           on.pick={game.pick(value)}

@@ -15,6 +15,7 @@ test "the arrow keys move the selected twin, and both age" {
   tab.press("right")
   expect is_drawn_at(tab, "pollux", 2, 2) and is_drawn_at(tab, "castor", 1, 2)
   expect news(tab) == "Castor aged 4 ticks, and Pollux aged 3."
+  expect tab.texts(css(".gain")) == ["+4", "+3"]
   tab.click("Switch twin")
   tab.press("up")
   expect is_drawn_at(tab, "pollux", 2, 2) and is_drawn_at(tab, "castor", 1, 1)

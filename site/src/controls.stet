@@ -17,26 +17,27 @@ pub view Controls() {
     >
       <Icon name={icons.arrow_left_right}/>
     </Tool>
-    <Tool label="Undo" shortcut="Z" disabled={not game.can_undo} on.click={game.undo_move()}>
+    <Tool label="Undo" shortcut="Z" aria-disabled={not game.can_undo} on.click={game.undo_move()}>
       <Icon name={icons.undo_2}/>
     </Tool>
-    <Tool label="Redo" shortcut="Y" disabled={not game.can_redo} on.click={game.redo_move()}>
+    <Tool label="Redo" shortcut="Y" aria-disabled={not game.can_redo} on.click={game.redo_move()}>
       <Icon name={icons.redo_2}/>
     </Tool>
     <Tool
       label="Start over"
       shortcut="R"
-      disabled={game.attempt.steps.is_empty()}
+      aria-disabled={game.attempt.steps.is_empty()}
       on.click={game.start_over()}
     >
       <Icon name={icons.rotate_ccw}/>
     </Tool>
-    <Tool label="Hint" shortcut="H" disabled={game.is_won} on.click={hint.ask()}>
+    <Tool label="Hint" shortcut="H" aria-disabled={game.is_won} on.click={hint.ask()}>
       <Icon name={icons.lightbulb}/>
     </Tool>
   </div>
 }
 
+// Callers set aria-disabled and not disabled, which would cost a button its focus and its keys.
 view Tool(label: Str, shortcut: Str, children: view(), ...button) {
   <button aria-label={label} aria-keyshortcuts={shortcut} ...>
     children()

@@ -1,5 +1,6 @@
 // The puzzle, seen from above.
 import ../rules/grid { Direction, Square }
+import ../rules/journey { Journey }
 import ../rules/moves { Move }
 import ../rules/world { Who, World }
 import ./geometry { At, square_size }
@@ -10,7 +11,8 @@ import ./twin { TwinSprite }
 
 const margin = 12
 
-pub view Board(world: World, selected: Who, suggestion: Move?, on.pick: Square) {
+pub view Board(journey: Journey, selected: Who, suggestion: Move?, on.pick: Square) {
+  world = journey.world
   tracks = world.shuttles.flat_map(shuttle => shuttle.track())
   corner = -square_size / 2 - margin
   width = world.decks.width() * square_size + 2 * margin
@@ -46,6 +48,7 @@ pub view Board(world: World, selected: Who, suggestion: Move?, on.pick: Square) 
         <At square={move.target(world)} data-piece="hint"><circle class="suggestion" r="40"/></At>
       }
       <Countdowns world={world}/>
+      if not journey.steps.is_empty() { <Gains key={journey.steps.size} journey={journey}/> }
     </g>
   </svg>
 }
@@ -83,6 +86,16 @@ view PlacedTwin(world: World, who: Who) {
       <TwinSprite who={who} twin={world.twin(who)}/>
     </g>
   </At>
+}
+
+// What each twin gained in the latest move floats up from him and fades.
+view Gains(journey: Journey) {
+  for who in Who.all {
+    side = if not journey.world.are_together() { 0 } else if who == :castor { -1 } else { 1 }
+    <At square={journey.world.twin(who).square}>
+      <text class="gain {who.name}" x={4 + 24 * side} y="-34">"+{journey.last_gain(who)}"</text>
+    </At>
+  }
 }
 
 // Frames the selected twin, and points each way that he can go.

@@ -23,3 +23,11 @@ small { color: var(--faint-ink); font-size: 0.75rem }
 
 .advice { margin: 0.6rem 0 0; color: var(--faint-ink); font-size: 0.875rem }
 .advice.exact { color: var(--good) }
+
+@media (max-width: 40rem) {
+  .panel { padding: 0.6rem 0.75rem }
+  h3 { display: none }
+  .request { margin-bottom: 0.4rem; font-size: 1.15rem }
+  button { grid-template-columns: 2.6rem 1fr; padding-block: 0.2rem }
+  .age { font-size: 1.35rem }
+}

@@ -22,6 +22,6 @@ view TwinCard(world: World, who: Who, ...button) {
     <Portrait who={who} twin={twin}/>
     <span class="name">{who.label}</span>
     <span class="age">"{twin.clock}"</span>
-    <small>"aging at {world.rate_at(twin.square)}"</small>
+    <small>"rate here: {world.rate_at(twin.square)}"</small>
   </button>
 }

@@ -17,7 +17,7 @@ test "the ages and the advice follow the moves, up to the gap and past it" {
   tab = open_puzzle(1)
   play(tab, "rr")
   expect text_of(tab, ".age") == "8 | 5"
-  expect text_of(tab, ".twins small") == "aging at 4 | aging at 2"
+  expect text_of(tab, ".twins small") == "rate here: 4 | rate here: 2"
   expect text_of(tab, ".advice") == "Castor has to gain 1 tick on Pollux."
   play(tab, "l")
   expect text_of(tab, ".advice") == "The gap is exact. Keep it so until they meet."
