@@ -12,6 +12,7 @@ import ./panels/request { Request }
 import ./panels/timetable { Timetable }
 import ./picker { Picker }
 import ./reunion { Reunion }
+import ./sound
 
 view Page() {
   <div class="page dark" on.keydown={commands.press(event)}>
@@ -32,6 +33,14 @@ view Header() {
     <h1>"Twins " <span>"Out of Step"</span></h1>
     <Picker/>
     <div class="extras">
+      <button
+        class="ghost icon"
+        aria-label="Sound"
+        aria-pressed={sound.is_on}
+        on.click={sound.toggle()}
+      >
+        <Icon name={if sound.is_on { icons.volume_2 } else { icons.volume_x }}/>
+      </button>
       <button class="ghost" on.click={@shows_help = true}>
         <Icon name={icons.book_open}/>"How to play"
       </button>

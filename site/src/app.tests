@@ -72,3 +72,11 @@ test "an undone move can be redone until another is made" {
   play(tab, "u")
   expect tab.is_disabled("Redo") and is_drawn_at(tab, "pollux", 2, 1)
 }
+
+test "sound stays off once it's turned off" {
+  tab = open_tab("/")
+  expect tab.attribute("Sound", "aria-pressed") == "true"
+  tab.click("Sound")
+  tab.reload()
+  expect tab.attribute("Sound", "aria-pressed") == "false"
+}

@@ -7,6 +7,7 @@ import ./rules/moves { Move }
 import ./rules/progress { Progress }
 import ./rules/puzzles { Puzzle }
 import ./rules/world { Who }
+import ./sound
 import ./words
 
 live saved = storage.slot("twins-out-of-step", Progress {})
@@ -76,6 +77,7 @@ pub fn step(direction: Direction) {
     @history.record(before)
     begin_turn()
     if @is_won { record_score() }
+    sound.ring_for_move(@attempt)
   } else {
     @complaint = moves.refusal(@attempt.world, move).map(reason => "{words.refusal(reason)}")
   }
