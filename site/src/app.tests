@@ -1,5 +1,5 @@
 import test_tabs { css, open_tab }
-import ./helpers { is_drawn_at, news, play, rates_in_row, square }
+import ./helpers { is_drawn_at, news, open_puzzle, play, rates_in_row, square }
 
 with test_tabs
 
@@ -79,4 +79,17 @@ test "sound stays off once it's turned off" {
   tab.click("Sound")
   tab.reload()
   expect tab.attribute("Sound", "aria-pressed") == "false"
+}
+
+test "the largest puzzle fits a small phone" {
+  tab = open_puzzle(12)
+  tab.resize(340, 700)
+  expect not tab.overflows_horizontally(css("html"))
+  expect tab.bounding_box(square(0, 5)).width >= 30.0
+}
+
+test "random clicks and reloads break nothing" {
+  set_time_limit(120s)
+  tab = open_puzzle(each(1, 6, 9))
+  tab.run_random_steps(60)
 }
