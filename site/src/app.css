@@ -34,8 +34,11 @@ main, .stage, .records { display: flex; flex-direction: column; gap: 0.75rem }
   .column { display: flex; flex-direction: column; gap: 0.75rem }
   .stage { flex: 1 }
 
+  /* The board and its buttons fit the window, even if the panels beside them have to scroll. */
+  .column:first-child { position: sticky; top: 1rem; height: max(31rem, 100dvh - 5.25rem) }
+
   /* The board takes whatever height is left, and asks for none of its own. */
-  .sky { flex: 1; position: relative; min-height: 20rem }
+  .sky { flex: 1; position: relative; min-height: 16rem }
   .sky :global(svg) { position: absolute; inset: 0; margin: auto }
 }
 

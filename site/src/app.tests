@@ -88,6 +88,13 @@ test "the largest puzzle fits a small phone" {
   expect tab.bounding_box(square(0, 5)).width >= 30.0
 }
 
+test "the board and its buttons fit a short window" {
+  tab = open_puzzle(12)
+  tab.resize(1366, 650)
+  button = tab.bounding_box("Undo")
+  expect button.y + button.height <= 650.0
+}
+
 test "random clicks and reloads break nothing" {
   set_time_limit(120s)
   tab = open_puzzle(each(1, 6, 9))

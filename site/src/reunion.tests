@@ -44,6 +44,9 @@ test "no dialog comes for a wrong gap, or for a reunion that's undone at once" {
 test "the whole game can be played, and comes back to a puzzle that was skipped" {
   set_time_limit(120s)
   tab = open_puzzle(2)
+
+  // Without sound, this long test can stay in the simulated browser.
+  tab.click("Sound")
   for puzzle in puzzles.all[1..] {
     expect text_of(tab, "main h2") == puzzle.title
     play_moves(tab, puzzle.solution)

@@ -199,11 +199,10 @@ const two_locks = Puzzle {
   story: "Each twin has a star, and a gate that hardly ever opens. The giant reaches further than you'd think.",
   start: sketch(
     """
-      ...~~~...
+      ...~.~...
       .o.....O.
       .C.~.~.P.
-      ...~.~...
-      ~~~...~~~
+      ...~~~...
       """,
     gap: 4,
     gates: [
