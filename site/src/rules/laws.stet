@@ -71,3 +71,24 @@ pub proof fn nobody_steps_into_a_shut_gate(world: World, move: Move) {
     if gate.square == move.target(world) and not gate.is_open() { play(world, move) is none }
   }
 }
+
+// Without this, a game that refused every move would keep all of the laws above.
+pub proof fn a_step_onto_bare_deck_is_never_refused(world: World, move: Move) {
+  claim if world.is_bare(move.target(world)) { play(world, move) is not none }
+}
+
+pub proof fn only_ripe_fruit_moves_a_neutron_star(world: World, move: Move, next: World) {
+  require identical(play(world, move), some(next))
+
+  claim every i, star in world.stars {
+    if star.kind == :neutron and next.stars[i].square != star.square {
+      world.twin(move.who).is_strong
+    }
+  }
+
+  claim every who: Who {
+    if next.twin(who).is_strong and not world.twin(who).is_strong {
+      any tree in next.trees { tree.clock >= tree.ripe_at }
+    }
+  }
+}
