@@ -30,6 +30,13 @@ fn shared_length(a: [Move], b: [Move]) -> Int {
   length
 }
 
+// Of the known routes to a reunion, returns the one that these moves kept to for longest.
+fn closest_route(played: [Move]) -> List<Move> {
+  solution = game.puzzle.solution
+  found = @found_routes.get(game.puzzle_index) else return solution
+  if shared_length(found, played) > shared_length(solution, played) { found } else { solution }
+}
+
 fn suggest(suggested: Move) {
   game.select(suggested.who)
   @latest = (game.turn, :move(suggested))
@@ -40,11 +47,10 @@ pub action ask() {
 
   if game.is_won { return }
   played = game.attempt.steps.map(step => step.move)
-  routes = [game.puzzle.solution, @found_routes.get(game.puzzle_index) else []]
-  if routes.first_where(
-    route => route.size > played.size and shared_length(route, played) == played.size
-  ) is some(route) {
-    suggest(route[played.size])
+  route = closest_route(played)
+  followed = shared_length(route, played)
+  if followed == played.size {
+    suggest(route[followed])
     return
   }
 
@@ -62,7 +68,7 @@ pub action ask() {
     }
   }
 
-  @latest = (turn, :lost(max(shared_length(routes[0], played), shared_length(routes[1], played))))
+  @latest = (turn, :lost(followed))
 }
 
 pub fn Hint.text(self) -> Text {
