@@ -24,8 +24,14 @@ pub view Board(journey: Journey, selected: Who, suggestion: Move?, on.pick: Squa
     role="group"
     aria-label="The board"
   >
+    // The squares aren't tab stops, since the game's keys do all that a click on one does.
     for square in world.decks.squares() + tracks key (square.x, square.y) {
-      <At square={square} data-square="{square.x},{square.y}" on.click={on.pick(square)}>
+      <At
+        square={square}
+        data-square="{square.x},{square.y}"
+        role="presentation"
+        on.click={on.pick(square)}
+      >
         <Tile rate={world.rate_at(square)} is_deck={world.decks.has(square)}/>
       </At>
     }
