@@ -53,3 +53,12 @@ test "a twin who is under the tree as it ripens gets its fruit" {
   play(tab, "ll")
   expect news(tab) == "Only a twin who has eaten fruit can push a neutron star."
 }
+
+test "each strip marks where its machine is in its cycle" {
+  tab = open_puzzle(12)
+  play(tab, "lrl")
+  expect text_of(tab, "li small") == "clock 12, rate 4 | clock 7, rate 3 | clock 12, rate 4"
+  for (row, tick) in [(1, 4), (2, 3), (3, 12)] {
+    expect tab.count(css("li:nth-child({row}) .now:nth-child({tick + 1})")) == 1
+  }
+}
