@@ -24,10 +24,8 @@
 }
 
 /* The look's own controls and dialogs take the colors of the night sky. */
-:root, .dark {
+.page.dark {
   --background: var(--panel);
-  --foreground: var(--ink);
-  --primary-text: #c3c4ff;
   --card: var(--panel);
   --popover: var(--panel);
   --secondary: #232958;
