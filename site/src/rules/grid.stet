@@ -12,6 +12,13 @@ pub table Direction | dx: Int | dy: Int {
 pub fn Square.new(x: Int, y: Int) -> Square { Square { x, y } }
 
 pub fn Square.toward(self, direction: Direction, steps: Int = 1) -> Square {
+  claim match direction {
+    :up => result.x == @x and result.y == @y - steps
+    :right => result.x == @x + steps and result.y == @y
+    :down => result.x == @x and result.y == @y + steps
+    :left => result.x == @x - steps and result.y == @y
+  }
+
   Square(@x + direction.dx * steps, @y + direction.dy * steps)
 }
 
@@ -22,6 +29,9 @@ pub fn Square.steps_to(self, other: Square) -> Int { (@x - other.x).abs() + (@y 
 pub data Decks { rows: List<List<Bool>> }
 
 pub fn Decks.has(self, square: Square) -> Bool {
+  spec is_on_map = 0 <= square.y < @rows.size and 0 <= square.x < @rows[square.y].size
+  claim result == (is_on_map and @rows[square.y][square.x])
+
   row = @rows.get(square.y) else return false
   row.get(square.x) else false
 }

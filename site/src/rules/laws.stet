@@ -1,8 +1,34 @@
-// What's true of every move in every world, beyond the ages that moves.stet accounts for.
+// What's true of every move in every world.
 import ./grid { Square }
 import ./machines { Gate, Shuttle, Tree }
 import ./moves { Move, play }
 import ./world { Who, World }
+
+// The rates are those after any push, and the squares are those before any shuttle has moved on.
+pub proof fn every_clock_gains_its_squares_rate(world: World, move: Move, next: World) {
+  require identical(play(world, move), some(next))
+
+  spec mover = world.twin(move.who)
+  spec brother = world.twin(move.who.brother())
+  claim next.twin(move.who).clock == mover.clock + next.rate_at(mover.square.toward(move.direction))
+  claim next.twin(move.who.brother()).clock == brother.clock + next.rate_at(brother.square)
+
+  claim every i, star in world.stars {
+    next.stars[i].clock == star.clock + next.rate_at(next.stars[i].square)
+  }
+
+  claim every i, gate in world.gates {
+    next.gates[i].clock == gate.clock + next.rate_at(gate.square)
+  }
+
+  claim every i, shuttle in world.shuttles {
+    next.shuttles[i].clock == shuttle.clock + next.rate_at(shuttle.square())
+  }
+
+  claim every i, tree in world.trees {
+    next.trees[i].clock == tree.clock + next.rate_at(tree.square)
+  }
+}
 
 pub proof fn no_clock_runs_backward(world: World, move: Move, next: World) {
   require identical(play(world, move), some(next))

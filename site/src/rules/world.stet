@@ -9,6 +9,8 @@ pub table Who | label: Str {
 }
 
 pub fn Who.brother(self) -> Who {
+  claim result != self
+
   if self == :castor { :pollux } else { :castor }
 }
 
@@ -27,11 +29,18 @@ pub data World {
 }
 
 pub fn World.twin(self, who: Who) -> Twin {
+  claim if who == :castor { result == @castor }
+  claim if who == :pollux { result == @pollux }
+
   if who == :castor { @castor } else { @pollux }
 }
 
 // This is both the number that's drawn on a square, and what the clocks there gain.
-pub fn World.rate_at(self, square: Square) -> Rate { gravity.rate_among(@stars, square) }
+pub fn World.rate_at(self, square: Square) -> Rate {
+  claim result == gravity.lawful_rate(@stars, square)
+
+  gravity.rate_among(@stars, square)
+}
 
 // How much older Castor is than Pollux. It's negative if he's the younger.
 pub fn World.gap(self) -> Int { @castor.clock - @pollux.clock }
