@@ -44,7 +44,14 @@ pub fn Shuttle.steps_from_dock(self) -> Int {
 }
 
 pub fn Shuttle.square(self) -> Square { @stop(@steps_from_dock()) }
-pub fn Shuttle.track(self) -> List<Square> { List.filled_by(@reach + 1, steps => @stop(steps)) }
+
+pub fn Shuttle.track(self) -> List<Square> {
+  claim result.size == @reach + 1
+  claim every steps, square in result { square == @dock.toward(@heading, steps: steps) }
+
+  List.filled_by(@reach + 1, steps => @stop(steps))
+}
+
 pub fn Shuttle.ticks_to_advance(self) -> Positive { @pace - @clock % @pace }
 
 // Once a tree is ripe it stays ripe, and has enough fruit for both twins.
@@ -70,4 +77,32 @@ pub proof fn shuttle_countdown_is_exact(shuttle: Shuttle, later: Ticks) {
 pub proof fn tree_countdown_is_exact(tree: Tree, later: Ticks) {
   require tree.clock <= later
   claim Tree { ..tree, clock: later }.is_ripe() == (later >= tree.clock + tree.ticks_to_ripen())
+}
+
+// The countdowns could all be exact for the wrong timetable. These say what the timetables are.
+pub proof fn a_gate_is_shut_and_then_open(gate: Gate, cycles: Ticks, ticks: Ticks) {
+  require ticks < gate.shut_for + gate.open_for
+  require gate.clock == cycles * (gate.shut_for + gate.open_for) + ticks
+
+  claim gate.is_open() == (ticks >= gate.shut_for)
+}
+
+pub proof fn a_shuttle_goes_out_and_comes_back(shuttle: Shuttle, trips: Ticks, steps: Ticks) {
+  require steps < 2 * shuttle.reach
+  require shuttle.clock / shuttle.pace == trips * 2 * shuttle.reach + steps
+
+  claim shuttle.square().steps_to(shuttle.dock) == shuttle.reach - (shuttle.reach - steps).abs()
+  claim shuttle.track().has(shuttle.square())
+}
+
+// The board points a shuttle by `is_outbound`.
+pub proof fn a_shuttle_goes_the_way_that_it_points(shuttle: Shuttle, later: Ticks) {
+  require later == shuttle.clock + shuttle.ticks_to_advance()
+
+  claim Shuttle { ..shuttle, clock: later }.square()
+    == shuttle.square().toward(shuttle.heading, steps: if shuttle.is_outbound() { 1 } else { -1 })
+}
+
+pub proof fn a_tree_is_ripe_from_its_tick_on(tree: Tree) {
+  claim tree.is_ripe() == (tree.clock >= tree.ripe_at)
 }
