@@ -1,7 +1,7 @@
 // What's true of every move in every world.
-import ./grid { Square }
+import ./grid { Direction, Square }
 import ./machines { Gate, Shuttle, Tree }
-import ./moves { Move, play }
+import ./moves { Move, Refusal, can_move, play, refusal }
 import ./world { Who, World }
 
 // The rates are those after any push, and the squares are those before any shuttle has moved on.
@@ -101,6 +101,58 @@ pub proof fn nobody_steps_into_a_shut_gate(world: World, move: Move) {
 // Without this, a game that refused every move would keep all of the laws above.
 pub proof fn a_step_onto_bare_deck_is_never_refused(world: World, move: Move) {
   claim if world.is_bare(move.target(world)) { play(world, move) is not none }
+}
+
+// The rule for which moves are allowed, in four parts that don't use the World's own questions.
+spec fn has_floor(world: World, square: Square) -> Bool {
+  world.decks.has(square) or has_shuttle(world, square)
+}
+
+spec fn has_shut_gate(world: World, square: Square) -> Bool {
+  any gate in world.gates { gate.square == square and not gate.is_open() }
+}
+
+spec fn is_too_heavy(world: World, who: Who, square: Square) -> Bool {
+  not world.twin(who).is_strong
+    and (any star in world.stars { star.square == square and star.kind == :neutron })
+}
+
+spec fn is_blocked(world: World, square: Square, direction: Direction) -> Bool {
+  beyond = square.toward(direction)
+  (any star in world.stars { star.square == square })
+    and (not world.decks.has(beyond)
+      or beyond == world.castor.square
+      or beyond == world.pollux.square
+      or (any star in world.stars { star.square == beyond })
+      or (any gate in world.gates { gate.square == beyond })
+      or (any tree in world.trees { tree.square == beyond }))
+}
+
+// So a lawful push is accepted, as is a step into an open gate, onto a shuttle or under a tree.
+pub proof fn just_the_lawful_moves_are_accepted(world: World, move: Move) {
+  spec target = world.twin(move.who).square.toward(move.direction)
+  claim (play(world, move) is not none)
+    == (has_floor(world, target)
+      and not has_shut_gate(world, target)
+      and not is_too_heavy(world, move.who, target)
+      and not is_blocked(world, target, move.direction))
+}
+
+pub proof fn a_refusal_gives_a_true_reason(world: World, move: Move, reason: Refusal) {
+  require refusal(world, move) == some(reason)
+
+  spec target = world.twin(move.who).square.toward(move.direction)
+  claim match reason {
+    :empty_space => not has_floor(world, target)
+    :gate_shut => has_shut_gate(world, target)
+    :too_heavy => is_too_heavy(world, move.who, target)
+    :star_blocked => is_blocked(world, target, move.direction)
+  }
+}
+
+pub proof fn a_twin_is_called_stuck_just_when_he_is(world: World, who: Who) {
+  claim can_move(world, who)
+    == (any direction: Direction { refusal(world, Move { who, direction }) is none })
 }
 
 pub proof fn only_ripe_fruit_moves_a_neutron_star(world: World, move: Move, next: World) {

@@ -12,6 +12,8 @@ pub type Refusal = empty_space | gate_shut | too_heavy | star_blocked
 pub const every_move: List<Move> =
   Who.all.flat_map(who => { Direction.all.map(direction => Move { who, direction }) })
 
+claim every move: Move { every_move.has(move) }
+
 pub fn Move.target(self, world: World) -> Square { world.twin(@who).square.toward(@direction) }
 
 // Returns none if the move is allowed.
