@@ -1,7 +1,7 @@
 // What's true of every move in every world.
 import ./grid { Direction, Square }
 import ./machines { Gate, Shuttle, Tree }
-import ./moves { Move, Refusal, can_move, play, refusal }
+import ./moves { Move, Refusal, can_move, play, refusal, square_during }
 import ./world { Who, World }
 
 // The rates are those after any push, and the squares are those before any shuttle has moved on.
@@ -167,6 +167,33 @@ pub proof fn only_ripe_fruit_moves_a_neutron_star(world: World, move: Move, next
   claim every who: Who {
     if next.twin(who).is_strong and not world.twin(who).is_strong {
       any tree in next.trees { tree.clock >= tree.ripe_at }
+    }
+  }
+}
+
+// A tree that ripens during the move counts, and a shuttle's rider is under no tree that he's only
+// carried to.
+pub proof fn a_twin_is_strong_just_once_he_has_eaten(
+  world: World,
+  move: Move,
+  next: World,
+  who: Who,
+) {
+  require identical(play(world, move), some(next))
+
+  spec square = square_during(world, move, who)
+  spec eats = any tree in next.trees { tree.square == square and tree.clock >= tree.ripe_at }
+  claim next.twin(who).is_strong == (world.twin(who).is_strong or eats)
+}
+
+// It makes no difference whether he has just boarded, or is riding while his brother moves.
+pub proof fn a_rider_goes_where_his_shuttle_does(world: World, move: Move, next: World, who: Who) {
+  require identical(play(world, move), some(next))
+
+  spec square = square_during(world, move, who)
+  claim if has_shuttle(world, square) {
+    any i, shuttle in world.shuttles {
+      shuttle.square() == square and next.twin(who).square == next.shuttles[i].square()
     }
   }
 }

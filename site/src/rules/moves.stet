@@ -34,7 +34,7 @@ pub fn can_move(world: World, who: Who) -> Bool {
 }
 
 // Where a twin is while a move's time passes, which is before any shuttle has carried him on.
-spec fn square_during(world: World, move: Move, who: Who) -> Square {
+pub spec fn square_during(world: World, move: Move, who: Who) -> Square {
   if who == move.who { move.target(world) } else { world.twin(who).square }
 }
 
