@@ -197,3 +197,25 @@ pub proof fn a_rider_goes_where_his_shuttle_does(world: World, move: Move, next:
     }
   }
 }
+
+// Each star is on the deck, and has its square to itself.
+pub spec fn stars_stand_alone(world: World) -> Bool {
+  every i, star in world.stars {
+    world.decks.has(star.square)
+      and star.square != world.castor.square
+      and star.square != world.pollux.square
+      and (every j, other in world.stars { i == j or other.square != star.square })
+      and (every gate in world.gates { gate.square != star.square })
+      and (every tree in world.trees { tree.square != star.square })
+  }
+}
+
+// The condition on shuttles is needed, since one that flew over the deck could carry a twin into
+// a star. puzzles.tests checks it of each puzzle, and that the stars start alone.
+pub proof fn nothing_ends_up_inside_a_star(world: World, move: Move, next: World) {
+  require identical(play(world, move), some(next))
+  require stars_stand_alone(world)
+  require every shuttle in next.shuttles { not next.decks.has(shuttle.square()) }
+
+  claim stars_stand_alone(next)
+}

@@ -1,5 +1,6 @@
 import ./gravity { full_rate }
 import ./journey { Journey }
+import ./laws
 
 expect Set.of(all.map(puzzle => puzzle.title)).size == all.size
 
@@ -15,6 +16,12 @@ test "gates and trees stand on the deck, clear of the stars" {
   for square in world.gates.map(gate => gate.square) + world.trees.map(tree => tree.square) {
     expect world.decks.has(square) and not world.has_star(square)
   }
+}
+
+test "each puzzle starts with its twins on the deck, and its stars alone" {
+  world = all[each(0..all.size)].start
+  expect world.decks.has(world.castor.square) and world.decks.has(world.pollux.square)
+  claim laws.stars_stand_alone(world)
 }
 
 // Otherwise a shuttle could carry a twin into a star, a gate or another shuttle, or skip a stop.
