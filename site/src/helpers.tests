@@ -8,6 +8,13 @@ pub fn open_puzzle(number: Int) -> BrowserTab {
   tab
 }
 
+// Without sound, a test can stay in the simulated browser, which is much the faster.
+pub fn open_muted(number: Int) -> BrowserTab {
+  tab = open_puzzle(number)
+  tab.click("Sound")
+  tab
+}
+
 // The numbers that are drawn on a row of squares, from left to right.
 pub fn rates_in_row(tab: BrowserTab, y: Int) -> Text {
   tab.texts(css("[data-square$=',{y}'] .rate")).join("")

@@ -1,5 +1,5 @@
 import test_tabs { BrowserTab, open_tab }
-import ./helpers { news, open_puzzle, play, text_of }
+import ./helpers { news, open_muted, open_puzzle, play, text_of }
 
 with test_tabs
 
@@ -31,6 +31,37 @@ test "the best score is the one that's kept" {
     tab.reload()
     expect tip(tab, 1) == "The Twin Paradox: {standing}"
   }
+}
+
+test "solving a puzzle again changes its best score only by beating it" {
+  tab = open_muted(1)
+  for (letters, best) in [
+    ("ududrrll", 8), ("ududrrll", 8), ("udrrll", 6), ("ududrrll", 6), ("rrll", 4), ("rrll", 4),
+  ] {
+    play(tab, letters)
+    tab.reload()
+    expect text_of(tab, ".tally") == "Move 0 · par 4 · best {best}"
+  }
+
+  tab.click("Puzzle 2")
+  expect text_of(tab, ".tally") == "Move 0 · par 6"
+}
+
+test "a score counts the moves that stand, and not those that were undone or refused" {
+  tab = open_muted(1)
+  play(tab, "ll")
+  tab.press("z")
+  play(tab, "rrll")
+  expect text_of(tab, ".tally") == "Move 4 · par 4 · best 4"
+}
+
+test "one move over par isn't par" {
+  tab = open_tab("/")
+  scores = `{"The Twin Paradox":5,"Heavy Lifting":6}`
+  tab.store(:local, "twins-out-of-step", "\{\"fewest_moves\":{scores},\"last_opened\":\"\"}")
+  tab.reload()
+  expect tip(tab, 1) == "The Twin Paradox: solved"
+  expect tip(tab, 2) == "Heavy Lifting: solved at par"
 }
 
 test "two tabs play their own puzzles, and keep each other's scores" {

@@ -1,5 +1,5 @@
 import test_tabs { role, wait }
-import ./helpers { open_puzzle, play, play_moves, text_of }
+import ./helpers { open_muted, open_puzzle, play, play_moves, text_of }
 
 with test_tabs
 
@@ -43,10 +43,7 @@ test "no dialog comes for a wrong gap, or for a reunion that's undone at once" {
 
 test "the whole game can be played, and comes back to a puzzle that was skipped" {
   set_time_limit(120s)
-  tab = open_puzzle(2)
-
-  // Without sound, this long test can stay in the simulated browser.
-  tab.click("Sound")
+  tab = open_muted(2)
   for puzzle in puzzles.all[1..] {
     expect text_of(tab, "main h2") == puzzle.title
     play_moves(tab, puzzle.solution)

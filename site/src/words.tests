@@ -8,3 +8,5 @@ test "twins who are both carried out into space are told to go back" {
   for move in route("Rr") { expect journey.play(move) }
   expect news(journey, :castor) == "Neither twin can move, so undo or start over."
 }
+
+expect score(5, 4) == "5 moves. It can be done in 4."

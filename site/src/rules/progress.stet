@@ -12,5 +12,14 @@ pub fn Progress.record(edit self, title: Str, move_count: Int) {
     @fewest_moves.get(other) is some(after) and after <= before
   }
 
+  // Nor is one ever better than what was played, or given for another puzzle.
+  claim @fewest_moves.get(title) == some(move_count)
+    or @fewest_moves.get(title) == (old @fewest_moves).get(title)
+  claim every other: Text {
+    other == title or @fewest_moves.get(other) == (old @fewest_moves).get(other)
+  }
+
+  claim @last_opened == old @last_opened
+
   @fewest_moves[title] = min(move_count, @fewest_moves.get(title) else move_count)
 }
