@@ -6,12 +6,17 @@ import ./world { Who, World }
 pub data Ages { castor: Ticks, pollux: Ticks }
 
 pub fn Ages.of(self, who: Who) -> Ticks {
+  claim if who == :castor { result == @castor }
+  claim if who == :pollux { result == @pollux }
+
   if who == :castor { @castor } else { @pollux }
 }
 
 pub fn Ages.gap(self) -> Int { @castor - @pollux }
 
 pub fn ages_in(world: World) -> Ages {
+  claim result.castor == world.castor.clock and result.pollux == world.pollux.clock
+
   Ages { castor: world.castor.clock, pollux: world.pollux.clock }
 }
 
@@ -32,6 +37,8 @@ pub type Journey {
   }
 
 pub fn Journey.new(start: World) -> Journey {
+  claim identical(result.world, start) and result.steps.is_empty()
+
   Journey { world: start, steps: [], lives: [ages_in(start)] }
 }
 
@@ -41,6 +48,15 @@ pub fn Journey.play(edit self, move: Move) -> Bool {
   claim if not result { identical(self, old self) }
   claim if result { identical(some(@world), moves.play(old @world, move)) }
   claim if result { @lives == old @lives + [ages_in(@world)] }
+  claim every who: Who {
+    if result {
+      @last_gain(who) == @world.twin(who).clock - (old @world).twin(who).clock
+    }
+  }
+
+  // The steps give the score, and the chart's marks for pushes.
+  spec pushes = any star in old @world.stars { star.square == move.target(old @world) }
+  claim if result { @steps == old @steps + [Step { move, is_push: pushes }] }
 
   if @world.is_reunion() { return false }
   next = moves.play(@world, move) else return false
