@@ -1,4 +1,5 @@
 // What's true of every move in every world.
+import ./gravity { lawful_rate }
 import ./grid { Direction, Square }
 import ./machines { Gate, Shuttle, Tree }
 import ./moves { Move, Refusal, can_move, play, refusal, square_during }
@@ -10,23 +11,25 @@ pub proof fn every_clock_gains_its_squares_rate(world: World, move: Move, next: 
 
   spec mover = world.twin(move.who)
   spec brother = world.twin(move.who.brother())
-  claim next.twin(move.who).clock == mover.clock + next.rate_at(mover.square.toward(move.direction))
-  claim next.twin(move.who.brother()).clock == brother.clock + next.rate_at(brother.square)
+  claim next.twin(move.who).clock
+    == mover.clock + lawful_rate(next.stars, mover.square.toward(move.direction))
+  claim next.twin(move.who.brother()).clock
+    == brother.clock + lawful_rate(next.stars, brother.square)
 
   claim every i, star in world.stars {
-    next.stars[i].clock == star.clock + next.rate_at(next.stars[i].square)
+    next.stars[i].clock == star.clock + lawful_rate(next.stars, next.stars[i].square)
   }
 
   claim every i, gate in world.gates {
-    next.gates[i].clock == gate.clock + next.rate_at(gate.square)
+    next.gates[i].clock == gate.clock + lawful_rate(next.stars, gate.square)
   }
 
   claim every i, shuttle in world.shuttles {
-    next.shuttles[i].clock == shuttle.clock + next.rate_at(shuttle.square())
+    next.shuttles[i].clock == shuttle.clock + lawful_rate(next.stars, shuttle.square())
   }
 
   claim every i, tree in world.trees {
-    next.trees[i].clock == tree.clock + next.rate_at(tree.square)
+    next.trees[i].clock == tree.clock + lawful_rate(next.stars, tree.square)
   }
 }
 
@@ -186,14 +189,17 @@ pub proof fn a_twin_is_strong_just_once_he_has_eaten(
   claim next.twin(who).is_strong == (world.twin(who).is_strong or eats)
 }
 
-// It makes no difference whether he has just boarded, or is riding while his brother moves.
+// It makes no difference whether he has just boarded, or is riding while his brother moves. No
+// puzzle lets two shuttles share a square, but if they did, he'd ride the first.
 pub proof fn a_rider_goes_where_his_shuttle_does(world: World, move: Move, next: World, who: Who) {
   require identical(play(world, move), some(next))
 
   spec square = square_during(world, move, who)
   claim if has_shuttle(world, square) {
     any i, shuttle in world.shuttles {
-      shuttle.square() == square and next.twin(who).square == next.shuttles[i].square()
+      shuttle.square() == square
+        and next.twin(who).square == next.shuttles[i].square()
+        and (every j in 0..i { world.shuttles[j].square() != square })
     }
   }
 }

@@ -1,6 +1,6 @@
 // What a move does. A twin steps, pushing any star that's in his way. Then everything ages by the
 // rate of the square that it's on, and the shuttles take their riders with them.
-import ./gravity { Star, Ticks }
+import ./gravity { Star, Ticks, lawful_rate }
 import ./grid { Direction, Square }
 import ./machines { Gate, Shuttle, Tree }
 import ./world { Twin, Who, World }
@@ -49,23 +49,23 @@ fn after(world: World, move: Move) -> World {
   // Every clock gains the rate of its square, as that's shown once any star has been pushed.
   claim every who: Who {
     result.twin(who).clock
-      == world.twin(who).clock + result.rate_at(square_during(world, move, who))
+      == world.twin(who).clock + lawful_rate(result.stars, square_during(world, move, who))
   }
 
   claim every i, star in world.stars {
-    result.stars[i].clock == star.clock + result.rate_at(result.stars[i].square)
+    result.stars[i].clock == star.clock + lawful_rate(result.stars, result.stars[i].square)
   }
 
   claim every i, gate in world.gates {
-    result.gates[i].clock == gate.clock + result.rate_at(gate.square)
+    result.gates[i].clock == gate.clock + lawful_rate(result.stars, gate.square)
   }
 
   claim every i, shuttle in world.shuttles {
-    result.shuttles[i].clock == shuttle.clock + result.rate_at(shuttle.square())
+    result.shuttles[i].clock == shuttle.clock + lawful_rate(result.stars, shuttle.square())
   }
 
   claim every i, tree in world.trees {
-    result.trees[i].clock == tree.clock + result.rate_at(tree.square)
+    result.trees[i].clock == tree.clock + lawful_rate(result.stars, tree.square)
   }
 
   stars = world.stars.map(star => pushed(star, move.target(world), move.direction))

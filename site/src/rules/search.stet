@@ -1,5 +1,6 @@
 // Looks for a way to a reunion. It tries the most promising worlds first, so the route that it
 // finds is short, but may not be the shortest.
+import ./fingerprint { Fingerprint, fingerprint }
 import ./moves { Move, every_move }
 import ./world { World }
 
@@ -14,21 +15,7 @@ fn Lead.new(take world: World, take route: List<Move>) -> Lead {
 
 fn is_better(a: Lead, b: Lead) -> Bool { a.cost < b.cost }
 
-// Worlds of one puzzle that have the same fingerprint have the same future, however old they are.
-fn fingerprint(world: World) -> Text {
-  var text = "{world.gap()}"
-  for twin in [world.castor, world.pollux] {
-    text.add(" {twin.square.x} {twin.square.y} {Int(twin.is_strong)}")
-  }
-
-  for star in world.stars { text.add(" {star.square.x} {star.square.y}") }
-  for gate in world.gates { text.add(" {gate.phase()}") }
-  for shuttle in world.shuttles { text.add(" {shuttle.leg()} {shuttle.ticks_to_advance()}") }
-  for tree in world.trees { text.add(" {tree.ticks_to_ripen()}") }
-  text
-}
-
-pub type Search { leads: Heap<Lead>, seen: Set<Text> }
+pub type Search { leads: Heap<Lead>, seen: Set<Fingerprint> }
 
 pub fn Search.new(start: World) -> Search {
   Search { leads: Heap.of([Lead(start, [])], is_better), seen: Set.of([fingerprint(start)]) }
