@@ -110,6 +110,7 @@ pub proof fn like_worlds_stay_alike(a: World, b: World, move: Move, next_a: Worl
     shuttles_keep_in_step(a.shuttles[i], b.shuttles[i], shuttle, next_b.shuttles[i])
   }
 
+  // Two ripe trees are in step whatever their clocks say.
   prove every i, tree in next_a.trees { trees_are_in_step(tree, next_b.trees[i]) }
 
   twins_stay_alike(a, b, move, next_a, next_b, :castor)

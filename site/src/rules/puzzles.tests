@@ -1,3 +1,4 @@
+import ./fingerprint { fingerprint }
 import ./gravity { full_rate }
 import ./journey { Journey }
 import ./laws
@@ -9,6 +10,29 @@ test "each puzzle's solution ends in a reunion, and has none before that" {
   var journey = Journey(puzzle.start)
   for move in puzzle.solution { expect journey.play(move) }
   expect journey.world.is_reunion()
+}
+
+// Tries every route of up to `limit` moves, shortest first. It skips only a world whose fingerprint
+// it has seen, which is proved to lose nothing.
+fn fewest_moves(start: World, limit: Int) -> Int? {
+  var seen = Set.of([fingerprint(start)]), worlds: List<World> = [start]
+  for move_count in 1..=limit {
+    for world in replace(edit worlds, []) {
+      for move in moves.every_move {
+        next = moves.play(world, move) else continue
+        if next.is_reunion() { return move_count }
+        if seen.add(fingerprint(next)) { worlds.push(next) }
+      }
+    }
+  }
+
+  none
+}
+
+test "each puzzle's par is the fewest moves that solve it" {
+  set_time_limit(5m)
+  puzzle = all[each(0..all.size)]
+  expect fewest_moves(puzzle.start, puzzle.par()) == puzzle.par()
 }
 
 test "gates and trees stand on the deck, clear of the stars" {
