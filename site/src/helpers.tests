@@ -1,5 +1,7 @@
 import test_tabs { BrowserTab, css, open_tab }
+import ./rules/journey { Journey }
 import ./rules/moves { Move }
+import ./rules/puzzles
 import ./rules/sketch { route }
 
 pub fn open_puzzle(number: Int) -> BrowserTab {
@@ -40,3 +42,23 @@ pub fn play_moves(tab: BrowserTab, moves: [Move]) {
 }
 
 pub fn play(tab: BrowserTab, letters: Str) { play_moves(tab, route(letters)) }
+
+// A tour is a puzzle's number and some moves. The last two show what no solution does: Pollux with
+// fruit, and a rider who is carried there and back.
+pub const tours: List<(Int, List<Move>)> =
+  List.filled_by(puzzles.all.size, i => (i + 1, puzzles.all[i].solution))
+    + [(7, route("RRUUlDDRRRRLLulllluu")), (6, route("RuRdududud"))]
+
+// Plays a tour on the page and on a journey of its own, and calls `compare` at the start and after
+// each move. The journey's rules are proved, so it says what the page ought to show.
+pub fn follow_tour(index: Int, compare: fn(BrowserTab, Journey)) {
+  (number, moves) = tours[index]
+  tab = open_muted(number)
+  var journey = Journey(puzzles.all[number - 1].start)
+  compare(tab, journey)
+  for move in moves {
+    play_moves(tab, [move])
+    expect journey.play(move)
+    compare(tab, journey)
+  }
+}
