@@ -1,5 +1,5 @@
 import test_tabs { css }
-import ../helpers { is_drawn_at, open_puzzle, play, text_of }
+import ../helpers { follow_tour, is_drawn_at, open_puzzle, play, text_of, tours }
 
 with test_tabs
 
@@ -36,4 +36,18 @@ test "a twin's card selects him" {
   tab.click(css(".twins button.castor"))
   tab.press("down")
   expect is_drawn_at(tab, "castor", 1, 3) and is_drawn_at(tab, "pollux", 1, 2)
+}
+
+test "each card has its own twin's age and rate, at every move of every tour" {
+  set_time_limit(120s)
+  follow_tour(each(0..tours.size), (tab, journey) => {
+    world = journey.world
+    for (who, name) in [(Who.castor, "Castor"), (:pollux, "Pollux")] {
+      twin = world.twin(who)
+      expect text_of(tab, ".twins .{who.name} :is(.name, .age, small)")
+        == "{name} | {twin.clock} | rate here: {world.rate_at(twin.square)}"
+    }
+
+    expect tab.count(css(".advice.exact")) == Int(world.gap() == world.requested_gap)
+  })
 }

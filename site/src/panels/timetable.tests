@@ -1,5 +1,6 @@
-import test_tabs { css }
-import ../helpers { is_drawn_at, news, open_puzzle, play, text_of }
+import test_tabs { BrowserTab, css }
+import ../helpers { follow_tour, is_drawn_at, news, open_muted, open_puzzle, play, text_of, tours }
+import ../rules/grid { Square }
 
 with test_tabs
 
@@ -61,4 +62,68 @@ test "each strip marks where its machine is in its cycle" {
   for (row, tick) in [(1, 4), (2, 3), (3, 12)] {
     expect tab.count(css("li:nth-child({row}) .now:nth-child({tick + 1})")) == 1
   }
+}
+
+test "two gates each have their own rate and countdown" {
+  tab = open_muted(11)
+  play(tab, "L")
+  expect text_of(tab, "li strong") == "Gate opens in 3 ticks | Gate opens in 5 ticks"
+  expect text_of(tab, "li small") == "clock 3, rate 3 | clock 2, rate 2"
+}
+
+// What a row ought to show. Its strip has `waiting` plain marks, and then `ready` green ones.
+data Row { news: Text, clock: Int, square: Square, waiting: Int, ready: Int = 1, now: Int }
+
+fn rows_for(world: World) -> List<Row> {
+  gates = world.gates.map(gate => Row {
+    news: "Gate {if gate.is_open() { "shuts" } else { "opens" }} in {ticks(gate.ticks_to_change())}",
+    clock: gate.clock,
+    square: gate.square,
+    waiting: gate.shut_for,
+    ready: gate.open_for,
+    now: gate.clock % (gate.shut_for + gate.open_for),
+  })
+
+  shuttles = world.shuttles.map(shuttle => Row {
+    news: "Shuttle moves in {ticks(shuttle.ticks_to_advance())}",
+    clock: shuttle.clock,
+    square: shuttle.square(),
+    waiting: shuttle.pace,
+    now: shuttle.clock % shuttle.pace,
+  })
+
+  trees = world.trees.map(tree => Row {
+    news: if tree.is_ripe() {
+      "Fruit is ripe"
+    } else {
+      "Fruit ripens in {ticks(tree.ripe_at - tree.clock)}"
+    },
+    clock: tree.clock,
+    square: tree.square,
+    waiting: tree.ripe_at,
+    now: min(tree.clock, tree.ripe_at),
+  })
+
+  gates + shuttles + trees
+}
+
+fn expect_rows(tab: BrowserTab, world: World) {
+  rows = rows_for(world)
+  expect tab.texts(css("li strong")) == rows.map(row => row.news)
+  expect tab.texts(css("li small"))
+    == rows.map(row => "clock {row.clock}, rate {world.rate_at(row.square)}")
+
+  for i, row in rows {
+    strip = "li:nth-child({i + 1}) .strip"
+    expect tab.count(css("{strip} span")) == row.waiting + row.ready
+    expect tab.count(css("{strip} .ready")) == row.ready
+    expect tab.count(css("{strip} .ready:nth-child(n + {row.waiting + 1})")) == row.ready
+    expect tab.count(css("{strip} .now")) == 1
+    expect tab.count(css("{strip} .now:nth-child({row.now + 1})")) == 1
+  }
+}
+
+test "each machine has its own row, at every move of every tour" {
+  set_time_limit(120s)
+  follow_tour(each(0..tours.size), (tab, journey) => expect_rows(tab, journey.world))
 }
