@@ -1,5 +1,5 @@
-import test_tabs { css }
-import ../helpers { open_puzzle, play, text_of }
+import test_tabs { BrowserTab, css }
+import ../helpers { follow_tour, open_muted, open_puzzle, play, text_of, tours }
 
 with test_tabs
 
@@ -27,6 +27,18 @@ test "the bars climb toward the requested gap" {
   expect text_of(tab, ".goal-label") == "- - - Castor 4 ticks older"
 }
 
+// The gaps are -2, -4 and -5, and the requested -6 spans 56 units down from 156.
+test "the bars hang down when Pollux is the older" {
+  tab = open_muted(2)
+  play(tab, "RRR")
+  for (move, end) in [(1, 174.7), (2, 193.3), (3, 202.7)] {
+    expect number(tab, "{bar(move)}.pollux", "y1") == 156.0
+    expect is_near(number(tab, bar(move), "y2"), end)
+  }
+
+  expect number(tab, ".goal", "y1") == 212.0
+}
+
 test "a push is marked at its own move" {
   tab = open_puzzle(2)
   play(tab, "RRL")
@@ -44,4 +56,73 @@ test "pointing at the chart reads out the ages then" {
   expect text_of(tab, readout) == "After move 2 | Castor 8 | Pollux 5"
   tab.press("r")
   expect text_of(tab, readout) == "At the start | Castor 0 | Pollux 0"
+}
+
+// The selector for the bar after a move. The bars come straight after the label of their zero line.
+fn bar(move: Int) -> Text { ".rule-label{" + .gap".repeat(move + 1)}" }
+
+fn number(tab: BrowserTab, selector: Str, attribute: Str) -> F64 {
+  tab.attribute(css(selector), attribute)?.to_float() else panic("that isn't a number")
+}
+
+// The lines' points are written to one decimal place.
+fn is_near(a: F64, b: F64) -> Bool { (a - b).abs() <= 0.051 }
+
+// The highest number that's written along an axis.
+fn top_label(tab: BrowserTab, selector: Str) -> F64 {
+  F64(tab.texts(css(selector)).filter_map(label => label.to_int()).max() else panic("it has none"))
+}
+
+// These read the chart as a player would, by its labels and its zero line, and don't use an Axis.
+fn x_of(tab: BrowserTab, move: Int) -> F64 { 26.0 + 314.0 * F64(move) / top_label(tab, ".move") }
+
+fn expect_lines(tab: BrowserTab, lives: [Ages]) {
+  top_age = top_label(tab, ".rule-label")
+  for who in Who.all {
+    drawn = tab.attribute(css(".life.{who.name} polyline"), "points") else panic("it has no line")
+    points = drawn.split(' ').list()
+    expect points.size == lives.size
+    for move, point in points {
+      (x, y) = point.cut(',')
+      age = F64(lives[move].of(who))
+      expect age <= top_age
+      expect is_near(x.to_float() else panic("x isn't a number"), x_of(tab, move))
+      expect is_near(y?.to_float() else panic("y isn't a number"), 118.0 - 110.0 * age / top_age)
+    }
+  }
+}
+
+// Every bar and the goal are drawn to one scale, upward for Castor, and within their own band.
+fn expect_bars(tab: BrowserTab, lives: [Ages], requested: Int) {
+  zero = number(tab, ".rule:has(+ .rule-label + .gap)", "y1")
+  var ends: List<(Int, F64)> = [(requested, number(tab, ".goal", "y1"))]
+  expect tab.count(css(".gap")) == lives.size
+  for move, ages in lives {
+    gap = ages.castor - ages.pollux
+    if gap != 0 {
+      expect tab.count(css(bar(move) + if gap > 0 { ".castor" } else { ".pollux" })) == 1
+    }
+
+    expect is_near(number(tab, bar(move), "x1"), x_of(tab, move))
+    expect number(tab, bar(move), "y1") == zero
+    ends.push((gap, number(tab, bar(move), "y2")))
+  }
+
+  (widest, widest_end) = ends.max_by(((gap, _)) => gap.abs()) else panic("there's always the goal")
+  scale = if widest == 0 { 1.0 } else { (zero - widest_end) / F64(widest) }
+  expect scale > 0.0
+  for (gap, end) in ends {
+    expect is_near(end, zero - scale * F64(gap)) and 156.0 <= end <= 212.0
+  }
+}
+
+test "the chart has both lives and every push, at the end of every tour" {
+  set_time_limit(120s)
+  index = each(0..tours.size)
+  follow_tour(index, (tab, journey) => {
+    if journey.steps.size < tours[index].1.size { return }
+    expect_lines(tab, journey.lives)
+    expect_bars(tab, journey.lives, journey.world.requested_gap)
+    expect tab.count(css(".push")) == journey.steps.count(step => step.is_push)
+  })
 }
