@@ -1,0 +1,120 @@
+import test_tabs { BrowserTab, css }
+import ./helpers { open_muted, play_moves, text_of }
+import ./rules/world { World }
+
+with test_tabs
+
+// Puzzles 1 and 2 are short enough to be solved often, and 6 has a star and a shuttle to restore.
+table Choice | number: Int {
+  paradox    | 1
+  lifting    | 2
+  ferry      | 6
+}
+
+// `solve` plays the rest of the solution, if the moves so far have kept to it.
+type Action = move(Move) | solve | undo | redo | start_over | open(Choice) | reload
+type Actions = List<Action> where it.size <= 12
+
+// The game as a player understands it. Each attempt is just a list of moves.
+data Model {
+  number: Int = 1,
+  played: List<Move> = [],
+  earlier: List<List<Move>> = [],
+  undone: List<List<Move>> = [],
+  bests: Map<Int, Int> = Map(),
+}
+
+fn Model.chosen(self) -> Puzzle { puzzles.all[@number - 1] }
+
+fn Model.world(self) -> World {
+  var world = @chosen().start
+  for move in @played {
+    world = moves.play(world, move) else panic("the move was refused")
+  }
+
+  world
+}
+
+fn Model.change_to(edit self, take played: List<Move>) {
+  @earlier.push(replace(edit @played, played))
+  @undone.clear()
+}
+
+fn Model.move(edit self, move: Move) {
+  if @world().is_reunion() or moves.play(@world(), move) is none { return }
+  @change_to(@played + [move])
+  if @world().is_reunion() and @played.size < (@bests.get(@number) else Int.max_value()) {
+    @bests[@number] = @played.size
+  }
+}
+
+fn take_action(tab: BrowserTab, edit model: Model, action: Action) {
+  match action {
+    :move(move) => {
+      play_moves(tab, [move])
+      model.move(move)
+    }
+    :solve => {
+      solution = model.chosen().solution
+      if not solution.starts_with(model.played) { return }
+      for move in solution[model.played.size..] { take_action(tab, edit model, :move(move)) }
+    }
+    :undo => {
+      tab.press("z")
+      if model.earlier.pop() is some(it) { model.undone.push(replace(edit model.played, it)) }
+    }
+    :redo => {
+      tab.press("y")
+      if model.undone.pop() is some(it) { model.earlier.push(replace(edit model.played, it)) }
+    }
+    :start_over => {
+      tab.press("r")
+      if not model.played.is_empty() { model.change_to([]) }
+    }
+    :open(choice) => {
+      tab.click("Puzzle {choice.number}")
+      if choice.number != model.number {
+        model = Model { number: choice.number, bests: model.bests }
+      }
+    }
+    :reload => {
+      tab.reload()
+      model = Model { number: model.number, bests: model.bests }
+    }
+  }
+}
+
+fn expect_agreement(tab: BrowserTab, model: Model) {
+  world = model.world()
+  best = model.bests.get(model.number).map(count => " · best {count}") else ""
+  expect text_of(tab, "main h2") == model.chosen().title
+  expect text_of(tab, ".tally") == "Move {model.played.size} · par {model.chosen().par()}{best}"
+  expect text_of(tab, ".age") == "{world.castor.clock} | {world.pollux.clock}"
+  expect tab.texts(css("li small"))
+    == world.shuttles.map(it => "clock {it.clock}, rate {world.rate_at(it.square())}")
+
+  expect tab.is_disabled("Undo") == model.earlier.is_empty()
+  expect tab.is_disabled("Redo") == model.undone.is_empty()
+}
+
+fn follow(actions: [Action]) {
+  tab = open_muted(1)
+  var model = Model {}
+  for action in actions {
+    take_action(tab, edit model, action)
+    expect_agreement(tab, model)
+  }
+}
+
+test "the page agrees with a plain list of moves, whatever the player does" (actions: Actions) {
+  set_time_limit(5m)
+  follow(actions)
+}
+
+test "a reunion can be undone, redone and started over, and its score stays" {
+  follow([:open(:ferry), :solve, :undo, :undo, :redo, :redo, :start_over, :undo, :undo, :solve])
+}
+
+test "no move can be redone into another puzzle" {
+  follow([:solve, :undo, :open(:lifting), :redo, :undo, :solve, :reload, :open(:paradox)])
+}
