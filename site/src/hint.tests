@@ -1,5 +1,5 @@
 import test_tabs { BrowserTab, becomes_true, css, wait }
-import ./helpers { is_drawn_at, news, open_puzzle, play }
+import ./helpers { is_drawn_at, news, open_muted, open_puzzle, play, text_of }
 
 with test_tabs
 
@@ -19,16 +19,57 @@ test "a hint marks a square and selects the twin, and lapses with the next move"
   expect is_drawn_at(tab, "pollux", 2, 2) and tab.count(css("[data-piece=hint]")) == 0
 }
 
-test "hints lead a player who has strayed to a reunion" {
-  tab = open_puzzle(3)
-  play(tab, "ldRD")
+fn follow_hints(tab: BrowserTab) {
   for _ in 0..30 {
     if tab.is_disabled("Hint") { break }
     (_, direction) = get_hint(tab).replace(".", "").cut_last(' ')
     tab.press(direction else "")
   }
+}
 
+test "hints lead a player who has strayed to a reunion" {
+  tab = open_puzzle(3)
+  play(tab, "ldRD")
+  follow_hints(tab)
   expect news(tab) == "Reunited, with both the same age!"
+}
+
+test "hints from the start make par, even after a longer route was found" {
+  tab = open_muted(3)
+  play(tab, "ldRD")
+  follow_hints(tab)
+  tab.press("r")
+  follow_hints(tab)
+  expect text_of(tab, ".tally") == "Move 8 · par 8 · best 8"
+}
+
+test "a route that was found once is followed without another search" {
+  tab = open_muted(3)
+  play(tab, "ldRD")
+  first = get_hint(tab)
+  tab.press("z")
+  tab.press("h")
+  expect news(tab) == "Try moving Castor down."
+  tab.press("down")
+  tab.press("h")
+  expect news(tab) == first
+}
+
+test "a route that was found in one puzzle isn't offered in another" {
+  tab = open_muted(1)
+  play(tab, "U")
+  _ = get_hint(tab)
+  tab.click("Puzzle 2")
+  play(tab, "U")
+  follow_hints(tab)
+  expect news(tab) == "Reunited, with Pollux 6 ticks older!"
+}
+
+test "there's no hint after a reunion" {
+  tab = open_muted(1)
+  play(tab, "rrll")
+  tab.press("h")
+  expect news(tab) == "Reunited, with Castor 4 ticks older!"
 }
 
 test "a hint says how far to go back when the way is blocked" {
