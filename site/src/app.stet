@@ -12,7 +12,11 @@ import ./panels/request { Request }
 import ./panels/timetable { Timetable }
 import ./picker { Picker }
 import ./reunion { Reunion }
+import ./rules/progress { Progress }
 import ./sound
+
+// Whatever handler is added later, a score comes only from the function that needs a reunion.
+claim never uses Progress.record except [game.record_score]
 
 view Page() {
   <div class="page dark" on.keydown={commands.press(event)}>

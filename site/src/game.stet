@@ -53,6 +53,9 @@ pub fn open(index: Int) {
 }
 
 fn record_score() {
+  // Only a reunion earns a score.
+  proved require @attempt.world.is_reunion()
+
   (title, move_count) = (copy @puzzle.title, @attempt.steps.size)
   @saved.change(it => it.record(title, move_count))
 }

@@ -45,9 +45,10 @@ pub fn play(tab: BrowserTab, letters: Str) { play_moves(tab, route(letters)) }
 
 // A tour is a puzzle's number and some moves. The last two show what no solution does: Pollux with
 // fruit, and a rider who is carried there and back.
-pub const tours: List<(Int, List<Move>)> =
-  List.filled_by(puzzles.all.size, i => (i + 1, puzzles.all[i].solution))
-    + [(7, route("RRUUlDDRRRRLLulllluu")), (6, route("RuRdududud"))]
+pub const tours: List<(Int, List<Move>)> = List.filled_by(
+  puzzles.all.size,
+  i => (i + 1, puzzles.all[i].solution),
+) + [(7, route("RRUUlDDRRRRLLulllluu")), (6, route("RuRdududud"))]
 
 // Plays a tour on the page and on a journey of its own, and calls `compare` at the start and after
 // each move. The journey's rules are proved, so it says what the page ought to show.
