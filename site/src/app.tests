@@ -1,5 +1,5 @@
 import test_tabs { css, open_tab }
-import ./helpers { is_drawn_at, news, open_puzzle, play, rates_in_row, square }
+import ./helpers { is_drawn_at, news, open_muted, open_puzzle, play, rates_in_row, square }
 
 with test_tabs
 
@@ -43,6 +43,14 @@ test "a pushed star takes its slow squares along, as far as the edge" {
   // The refused move isn't a step to undo.
   tab.click("Undo")
   expect is_drawn_at(tab, "star", 5, 2) and rates_in_row(tab, 2) == "4432101"
+}
+
+test "a step into empty space is refused, and the complaint lapses with the next move" {
+  tab = open_muted(1)
+  play(tab, "ll")
+  expect news(tab) == "There's nothing to stand on there."
+  play(tab, "u")
+  expect news(tab) == "Castor aged 4 ticks, and Pollux aged 4."
 }
 
 test "a meeting with the wrong twin older doesn't count" {

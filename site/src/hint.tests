@@ -92,3 +92,9 @@ test "a search that's overtaken by a move or another puzzle says nothing" {
   wait(5s)
   expect news(tab).ends_with("or pick a square beside him.")
 }
+
+test "a hint says to start over when the very first move was off every known route" {
+  tab = open_muted(9)
+  play(tab, "RD")
+  expect get_hint(tab) == "No way turned up from here. Start over, and ask again."
+}

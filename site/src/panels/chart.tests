@@ -45,6 +45,15 @@ test "a push is marked at its own move" {
   expect tab.attribute(css(".push"), "x") == "183"
 }
 
+test "each twin's dot sits on his own line, at the move that's pointed at" {
+  tab = open_muted(1)
+  play(tab, "rr")
+  expect dot(tab, :castor) == (183.0, 74.0) and dot(tab, :pollux) == (183.0, 90.5)
+  tab.point_at(css("figure svg"), 105.0, 50.0)
+  expect dot(tab, :castor) == (104.5, 96.0) and dot(tab, :pollux) == (104.5, 101.5)
+  expect number(tab, ".playhead", "x1") == 104.5
+}
+
 test "pointing at the chart reads out the ages then" {
   tab = open_puzzle(1)
   readout = "figcaption span, figcaption b"
@@ -63,6 +72,10 @@ fn bar(move: Int) -> Text { ".rule-label{" + .gap".repeat(move + 1)}" }
 
 fn number(tab: BrowserTab, selector: Str, attribute: Str) -> F64 {
   tab.attribute(css(selector), attribute)?.to_float() else panic("that isn't a number")
+}
+
+fn dot(tab: BrowserTab, who: Who) -> (F64, F64) {
+  (number(tab, ".life.{who.name} circle", "cx"), number(tab, ".life.{who.name} circle", "cy"))
 }
 
 // The lines' points are written to one decimal place.
