@@ -10,7 +10,7 @@ import ./rules/world { Who }
 import ./sound
 import ./words
 
-live saved = storage.slot("twins-out-of-step", Progress {})
+live saved = storage.slot("twins-out-of-step", Progress())
 
 pub var puzzle_index: Int =
   puzzles.all.find_where(it => it.title == @saved.value.last_opened) else 0

@@ -1,8 +1,11 @@
 // What's remembered from one visit to the next. Puzzles are known by their titles.
 import json { Json }
 
-pub data Progress { fewest_moves: Map<Text, Int> = Map(), last_opened: Text = "" }
+// Other files can't write `fewest_moves`, so a score changes only through `record`.
+pub type Progress { pub readonly fewest_moves: Map<Text, Int> = Map(), pub last_opened: Text = "" }
 pub Progress is Json
+
+pub fn Progress.new() -> Progress { Progress {} }
 
 pub fn Progress.record(edit self, title: Str, move_count: Int) {
   claim @fewest_moves.get(title) is some(best) and best <= move_count
