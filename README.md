@@ -19,37 +19,45 @@ It's HTML and SVG, written in Stet. Stet's pages are experimental, and this one 
 - Gates, shuttles and trees act only on their own clocks.
 - A star only slides onto bare deck. Only a twin who has stood under a ripe tree can push a neutron star.
 - A reunion needs one square and the exact gap, with the right twin older.
-- No move turns a clock back. Undo isn't a move: it restores the whole world as it was.
+- No move turns a clock back. Undo isn't a move: it restores the whole world as it was, up to 1,000 steps back.
 
 ## What's proved
 
-These hold for every world and move, and not just in the twelve puzzles, unless a number overflows.
+These hold for every world and move, and not just in the twelve puzzles.
 
-- In a move, every clock gains exactly the rate of its square, which is a whole number from 0 to 4. None runs backward.
-- Time is slow just where a star is near, and adding a star never speeds it up.
-- A move changes nothing about a machine but its clock. A machine does nothing until its countdown runs out, and acts when its clock reaches that tick. A shuttle stays on its track.
-- It's a reunion if and only if the twins share a square with the requested gap. No move is accepted after one, and a refused move changes nothing.
-- A move shifts one twin by one square, and only the star that he pushes. A twin on a shuttle is left out of this, and where it takes him is only tested.
-- No move leaves a twin in empty space, lets one into a shut gate, or pushes a star off the deck or onto his brother. A step onto bare deck is never refused before the reunion.
-- Only a strong twin moves a neutron star, and nobody becomes strong until some tree is ripe. That he has to be under it is only tested.
-- The record behind the chart gains the twins' true ages at each move, and keeps the earlier ones.
-- Recording a score never loses one or makes one worse.
+- **Rates.** A square's rate is exactly what the first rule above gives, and adding a star never speeds time up.
+- **Clocks.** In a move, every twin, star and machine gains exactly the rate of its square. None runs backward.
+- **Machines.** A move changes nothing about a machine but its clock. By that clock, a gate is shut and then open for its set times, a shuttle goes to the end of its track and back, and a tree is ripe from its set tick on. Each does nothing until its countdown runs out, and acts at that tick. A shuttle that counts as outbound next goes outward, and otherwise back.
+- **Which moves are allowed.** Before the reunion, a move is accepted if and only if it steps onto deck or a shuttle, not into a shut gate, and any star there can be pushed. That takes bare deck beyond it, and a strong twin for a neutron star. A refusal's reason is a true one, and a refused move changes nothing.
+- **What a move shifts.** It shifts one twin by one square, and only the star that he pushes. A twin who is then on a shuttle ends where that shuttle does, whether or not he was the one who moved. Nobody is left in empty space.
+- **Stars.** If each star is on the deck with its square to itself, a move keeps it so, as long as no shuttle flies over the deck.
+- **Fruit.** Either twin is strong after a move if and only if he already was, or he spent it under a tree that's ripe by its end.
+- **Reunions.** It's a reunion if and only if the twins share a square with the requested gap. No move is accepted after one.
+- **The record** behind the chart gains each move, whether it was a push, and the twins' true ages. It keeps the earlier ones.
+- **Scores.** Recording a score leaves the lower of it and the puzzle's old best, and changes no other puzzle's. The page records one only at a reunion.
+- **Hints.** The search skips a world whose fingerprint it has seen. Two worlds of a puzzle that share a fingerprint allow the same moves, are both reunions or both not, and still share one after a move. So skipping loses no route.
+
+### Where the proofs stop
+
+- They say nothing about a call that panics. Overflow, indexes and the ranges of types are checked at run time wherever they aren't proved, and a failed check undoes that key press or click.
+- They're about values, and none says what's drawn, or that a key or a click asks for the right move.
+- That the page records a score only at a reunion rests on Stet's experimental model of a page. That it passes the right puzzle and number of moves is only tested.
+- The search's own loop, and the choice of a hint from the known routes, are only tested.
 
 ## What's only tested
 
-- The exact rates around each kind of star, and the machines' timetables.
-- Every puzzle can be solved in its par. Nothing here checks that par is the fewest moves possible.
-- What the page shows: the rates, ages, countdowns, timetable, chart and scores. Page tests read these back and compare them with answers worked out by hand.
-- The keys and clicks, undo, saving, and the layout on a phone.
-- Hints. Their search is limited, so "No way turned up" doesn't mean that there is none. Expect it early in the last puzzle, where the hint then says how far to undo.
+- **The puzzles.** Each can be solved in its par and in no fewer moves, which a test finds by trying every shorter route. Each starts with its stars alone on the deck, and keeps its shuttles off the deck and off each other's tracks.
+- **What the page shows.** At every move of each solution and of two detours, page tests read back the board, the timetable and the twins' cards, and compare them with the proved rules. They read the chart at the end of each. Others compare with answers worked out by hand.
+- **Playing.** Generated runs of moves, undo, redo, starting over, changing puzzle and reloading are compared with a plain model, scores included. Clicks, saving from two tabs and the layout on a phone have examples.
+- **Hints.** The routes that are found are lawful and end in a reunion, and following hints from the start makes par. The search is limited, so "No way turned up" doesn't mean that there is none. Expect it early in the last puzzle, where the hint then says how far to undo.
 
-How the sound sounds isn't checked at all.
+How the sound sounds isn't checked at all, and nor are the colors, the animation or the shapes of the pieces.
 
 ## The code
 
 | In site/src | What it has |
 |-|-|
-| rules/ | The game and its claims, with no vars or views. Start with moves.stet and laws.stet. The puzzles are in puzzles.stet |
+| rules/ | The game and its claims, with no vars or views. Start with moves.stet and laws.stet. The puzzles are in puzzles.stet, and the proof behind the search is in fingerprint.stet |
 | game.stet, hint.stet | The state, and what a player can do to it |
 | board/ | The drawing of the board |
 | panels/ | The request, the timetable and the chart |
