@@ -49,7 +49,7 @@ These hold for every world and move, and not just in the twelve puzzles.
 - **The puzzles.** Each can be solved in its par and in no fewer moves, which a test finds by trying every shorter route. Each starts with its stars alone on the deck, and keeps its shuttles off the deck and off each other's tracks.
 - **What the page shows.** At every move of each solution and of two detours, page tests read back the board, the timetable and the twins' cards, and compare them with the proved rules. They read the chart at the end of each. Others compare with answers worked out by hand.
 - **Playing.** Generated runs of moves, undo, redo, starting over, changing puzzle and reloading are compared with a plain model, scores included. Clicks, saving from two tabs and the layout on a phone have examples.
-- **Hints.** The routes that are found are lawful and end in a reunion, and following hints from the start makes par. The search is limited, so "No way turned up" doesn't mean that there is none. Expect it early in the last puzzle, where the hint then says how far to undo.
+- **Hints.** Routes that are found after random wandering are lawful and end in a reunion. Page tests follow the hints to the end in two puzzles. The search is limited, so "No way turned up" doesn't mean that there is none. Expect it early in the last puzzle, where the hint then says how far to undo.
 
 How the sound sounds isn't checked at all, and nor are the colors, the animation or the shapes of the pieces.
 
