@@ -21,6 +21,24 @@ test "choosing the puzzle that's open loses no moves" {
   expect news(tab) == "Castor aged 4 ticks, and Pollux aged 2."
 }
 
+test "an unfinished attempt outlasts a look at another puzzle" {
+  tab = open_muted(3)
+  play(tab, "RRl")
+  tab.click("Puzzle 4")
+  tab.click("Puzzle 3")
+  expect text_of(tab, ".tally") == "Move 3 · par 8" and text_of(tab, ".age") == "16 | 8"
+}
+
+test "an unfinished attempt outlasts a reload, and can still be undone" {
+  tab = open_muted(3)
+  play(tab, "RRl")
+  tab.reload()
+  expect text_of(tab, ".tally") == "Move 3 · par 8" and text_of(tab, ".age") == "16 | 8"
+  expect text_of(tab, "[aria-pressed=true] .name") == "Pollux"
+  tab.press("z")
+  expect text_of(tab, ".age") == "15 | 6"
+}
+
 test "the best score is the one that's kept" {
   tab = open_tab("/")
   expect tip(tab, 1) == "The Twin Paradox: not solved yet"
