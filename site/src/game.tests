@@ -1,4 +1,4 @@
-import test_tabs { BrowserTab, css }
+import test_tabs { BrowserTab, css, open_tab }
 import ./helpers { open_muted, play_moves, text_of }
 import ./rules/world { World }
 
@@ -12,7 +12,16 @@ table Choice | number: Int {
 }
 
 // `solve` plays the rest of the solution, if the moves so far have kept to it.
-type Action = move(Move) | solve | undo | redo | start_over | open(Choice) | reload
+type Action =
+  | move(Move)
+  | solve
+  | undo
+  | redo
+  | start_over
+  | open(Choice)
+  | reload
+  | move_in_another_tab(Move)
+
 type Actions = List<Action> where it.size <= 12
 
 // The game as a player understands it. Each attempt is just a list of moves.
@@ -22,6 +31,7 @@ data Model {
   earlier: List<List<Move>> = [],
   undone: List<List<Move>> = [],
   bests: Map<Int, Int> = Map(),
+  left_at: Map<Int, List<Move>> = Map(),
 }
 
 fn Model.chosen(self) -> Puzzle { puzzles.all[@number - 1] }
@@ -46,6 +56,13 @@ fn Model.move(edit self, move: Move) {
   if @world().is_reunion() and @played.size < (@bests.get(@number) else Int.max_value()) {
     @bests[@number] = @played.size
   }
+}
+
+// Every puzzle is as it was left, with each of its moves to undo, unless it was left at a reunion.
+fn Model.come_back_to(edit self, number: Int) {
+  @left_at[@number] = if @world().is_reunion() { [] } else { @played }
+  self = Model { number, bests: @bests, left_at: @left_at }
+  for move in copy (@left_at.get(number) else []) { @move(move) }
 }
 
 fn take_action(tab: BrowserTab, edit model: Model, action: Action) {
@@ -73,13 +90,23 @@ fn take_action(tab: BrowserTab, edit model: Model, action: Action) {
     }
     :open(choice) => {
       tab.click("Puzzle {choice.number}")
-      if choice.number != model.number {
-        model = Model { number: choice.number, bests: model.bests }
-      }
+      if choice.number != model.number { model.come_back_to(choice.number) }
     }
     :reload => {
       tab.reload()
-      model = Model { number: model.number, bests: model.bests }
+      model.come_back_to(copy model.number)
+    }
+    :move_in_another_tab(move) => {
+      other = open_tab("/")
+      var there = copy model
+      there.come_back_to(model.number)
+      before = copy there.played
+      take_action(other, edit there, :move(move))
+      expect_agreement(other, there)
+      other.close()
+      if there.played == before { return }
+      model = there
+      model.come_back_to(copy model.number)
     }
   }
 }
@@ -117,4 +144,19 @@ test "a reunion can be undone, redone and started over, and its score stays" {
 
 test "no move can be redone into another puzzle" {
   follow([:solve, :undo, :open(:lifting), :redo, :undo, :solve, :reload, :open(:paradox)])
+}
+
+test "each puzzle keeps its own moves, as they stood after any undo, redo or fresh start" {
+  step = Action.move(Move { who: :castor, direction: :right })
+  last = each(Action.undo, :redo, :start_over, :solve)
+  follow([:open(:lifting), step, step, :undo, last, :open(:ferry), step, :reload, :open(:lifting)])
+}
+
+test "two tabs on one puzzle build on each other's moves, up to a reunion" {
+  right = Move { who: :pollux, direction: :right }
+  left = Move { who: :pollux, direction: :left }
+  follow([
+    :move(right), :move_in_another_tab(right), :undo, :redo, :move(left),
+    :move_in_another_tab(left), :solve, :move_in_another_tab(right),
+  ])
 }
