@@ -2,7 +2,9 @@
 
 A puzzle in a web page. Time runs slowly near stars, and you can push the stars. Bring Castor and Pollux to one square with exactly the requested gap in their ages, past gates, shuttles and fruit trees that each keep their own time. There are twelve puzzles, and a chart of both lives grows as you play.
 
-Step with the arrow keys, or click a square beside the selected twin. Walk into a star to push it. X switches twins, Z undoes, Y redoes, R starts over and H gives a hint. The browser keeps your best scores and which puzzle is open, but not the moves of an unfinished attempt.
+Step with the arrow keys, or click a square beside the selected twin. Walk into a star to push it. X switches twins, Z undoes, Y redoes, R starts over and H gives a hint.
+
+The browser keeps your best scores, which puzzle is open and each puzzle's unfinished attempt, whose moves you can still undo when you come back. Two tabs on one puzzle share its attempt. It doesn't keep moves that you've undone or started over from, and a puzzle that you leave at a reunion starts afresh.
 
     stet run --watch    # serves the page, and prints its address
     stet test           # needs Node 22.15 or later, and Chromium
@@ -48,7 +50,7 @@ These hold for every world and move, and not just in the twelve puzzles.
 
 - **The puzzles.** Each can be solved in its par and in no fewer moves, which a test finds by trying every shorter route. Each starts with its stars alone on the deck, and keeps its shuttles off the deck and off each other's tracks.
 - **What the page shows.** At every move of each solution and of two detours, page tests read back the board, the timetable and the twins' cards, and compare them with the proved rules. They read the chart at the end of each. Others compare with answers worked out by hand.
-- **Playing.** Generated runs of moves, undo, redo, starting over, changing puzzle and reloading are compared with a plain model, scores included. Clicks, saving from two tabs and the layout on a phone have examples.
+- **Playing.** Generated runs of moves, undo, redo, starting over, changing puzzle, reloading and moves in a second tab are compared with a plain model, scores and saved attempts included. Clicks, damaged saves, full storage and the layout on a phone have examples.
 - **Hints.** Routes that are found after random wandering are lawful and end in a reunion. Page tests follow the hints to the end in two puzzles. The search is limited, so "No way turned up" doesn't mean that there is none. Expect it early in the last puzzle, where the hint then says how far to undo.
 
 How the sound sounds isn't checked at all, and nor are the colors, the animation or the shapes of the pieces.

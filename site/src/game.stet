@@ -12,6 +12,14 @@ import ./words
 
 live saved = storage.slot("twins-out-of-step", Progress())
 
+// The moves of each puzzle's unfinished attempt, by its title. They're kept apart from the scores,
+// so that a save at every move can't put those at risk.
+live saved_routes = storage.slot(
+  "twins-out-of-step-attempts",
+  Map<Text, List<Move>>(),
+  on.outside_change: if saved_route() != unfinished_route() { resume() },
+)
+
 pub var puzzle_index: Int =
   puzzles.all.find_where(it => it.title == @saved.value.last_opened) else 0
 
@@ -40,16 +48,44 @@ pub live next_unsolved = List
 
 pub fn fewest_moves(solved: Puzzle) -> Int? { @saved.value.fewest_moves.get(solved.title) }
 
+task resume_last_visit { resume() }
+
 pub fn open(index: Int) {
   if index == @puzzle_index { return }
   @puzzle_index = index
-  @attempt = Journey(@puzzle.start)
-  @history.clear()
-  select(@puzzle.solution[0].who)
-  begin_turn()
+  resume()
 
   title = copy @puzzle.title
   @saved.change(it => it.last_opened = copy title)
+}
+
+fn saved_route() -> List<Move> { @saved_routes.value.get(@puzzle.title) else [] }
+
+// After a reunion there's nothing to come back to, so the puzzle starts afresh next time.
+fn unfinished_route() -> List<Move> {
+  if @is_won { [] } else { @attempt.route() }
+}
+
+// Plays the saved moves again, so that each can be undone. They may be from another version of the
+// puzzle, so this stops at one that's refused, or that would end it.
+fn resume() {
+  @attempt = Journey(@puzzle.start)
+  @history.clear()
+  for move in saved_route() {
+    var next = copy @attempt
+    if not next.play(move) or next.world.is_reunion() { break }
+    @history.record(replace(edit @attempt, next))
+  }
+
+  select(@attempt.steps.last()?.move.who else @puzzle.solution[0].who)
+  begin_turn()
+}
+
+// This follows each change that the player makes to the attempt.
+fn end_turn() {
+  (title, route) = (copy @puzzle.title, unfinished_route())
+  @saved_routes.change(it => it[title] = copy route)
+  begin_turn()
 }
 
 fn record_score() {
@@ -78,7 +114,7 @@ pub fn step(direction: Direction) {
   before = copy @attempt
   if @attempt.play(move) {
     @history.record(before)
-    begin_turn()
+    end_turn()
     if @is_won { record_score() }
     sound.ring_for_move(@attempt)
   } else {
@@ -101,11 +137,11 @@ pub fn pick(square: Square) {
 }
 
 pub fn undo_move() {
-  if @history.undo(edit @attempt) { begin_turn() }
+  if @history.undo(edit @attempt) { end_turn() }
 }
 
 pub fn redo_move() {
-  if @history.redo(edit @attempt) { begin_turn() }
+  if @history.redo(edit @attempt) { end_turn() }
 }
 
 // This can be undone, so a slip of the finger loses nothing.
@@ -113,5 +149,5 @@ pub fn start_over() {
   if @attempt.steps.is_empty() { return }
   @history.record(@attempt)
   @attempt = Journey(@puzzle.start)
-  begin_turn()
+  end_turn()
 }

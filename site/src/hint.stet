@@ -46,7 +46,7 @@ pub action ask() {
   restart if running
 
   if game.is_won { return }
-  played = game.attempt.steps.map(step => step.move)
+  played = game.attempt.route()
   route = closest_route(played)
   followed = shared_length(route, played)
   if followed == played.size {

@@ -66,6 +66,8 @@ pub fn Journey.play(edit self, move: Move) -> Bool {
   true
 }
 
+pub fn Journey.route(self) -> List<Move> { @steps.map(step => step.move) }
+
 // How much a twin aged in the latest move, which is 0 before the first.
 pub fn Journey.last_gain(self, who: Who) -> Int {
   @lives[@steps.size].of(who) - @lives[max(0, @steps.size - 1)].of(who)

@@ -5,7 +5,7 @@ import ./moves { Move }
 import ./sketch { route, sketch }
 import ./world { World }
 
-// Scores are saved under `title`, so a puzzle that's renamed loses them.
+// Scores and attempts are saved under `title`, so a puzzle that's renamed loses them.
 pub data Puzzle { title: Text, story: Text, start: World, solution: List<Move> }
 
 pub fn Puzzle.par(self) -> Int { @solution.size }
