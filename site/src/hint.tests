@@ -43,6 +43,16 @@ test "hints from the start make par, even after a longer route was found" {
   expect text_of(tab, ".tally") == "Move 8 · par 8 · best 8"
 }
 
+test "hints don't lead a player back through a detour that he has taken back" {
+  tab = open_muted(1)
+  play(tab, "udududududud")
+  _ = get_hint(tab)
+  tab.press("r")
+  play(tab, "u")
+  follow_hints(tab)
+  expect text_of(tab, ".tally") == "Move 6 · par 4 · best 6"
+}
+
 test "a route that was found once is followed without another search" {
   tab = open_muted(3)
   play(tab, "ldRD")
