@@ -1,5 +1,8 @@
 import test_tabs { BrowserTab, becomes_true, css, wait }
-import ./helpers { is_drawn_at, news, open_muted, open_puzzle, play, text_of }
+import ./helpers { is_drawn_at, news, open_muted, open_puzzle, play, play_moves, text_of }
+import ./rules/journey { Journey }
+import ./rules/puzzles
+import ./rules/world { World }
 
 with test_tabs
 
@@ -19,8 +22,8 @@ test "a hint marks a square and selects the twin, and lapses with the next move"
   expect is_drawn_at(tab, "pollux", 2, 2) and tab.count(css("[data-piece=hint]")) == 0
 }
 
-fn follow_hints(tab: BrowserTab) {
-  for _ in 0..30 {
+fn follow_hints(tab: BrowserTab, most: Int = 30) {
+  for _ in 0..most {
     if tab.is_disabled("Hint") { break }
     (_, direction) = get_hint(tab).replace(".", "").cut_last(' ')
     tab.press(direction else "")
@@ -51,6 +54,30 @@ test "hints don't lead a player back through a detour that he has taken back" {
   play(tab, "u")
   follow_hints(tab)
   expect text_of(tab, ".tally") == "Move 6 · par 4 · best 6"
+}
+
+type Wandering = List<Move> where it.size <= 10
+
+test "moves that were undone never make the hints' way longer" (wandering: Wandering, kept: u8) {
+  set_time_limit(5m)
+  number = each(1, 3)
+  var journey = Journey(puzzles.all[number - 1].start)
+  var worlds: List<World> = [journey.world]
+  for move in wandering {
+    if journey.play(move) { worlds.push(journey.world) }
+  }
+
+  if journey.world.is_reunion() { return }
+  back_to = Int(kept) % worlds.size
+  var search = Search(worlds[back_to])
+  direct = search.advance(leads_per_frame * most_frames) else return
+
+  tab = open_muted(number)
+  play_moves(tab, journey.route())
+  _ = get_hint(tab)
+  for _ in back_to..journey.steps.size { tab.press("z") }
+  follow_hints(tab, most: direct.size)
+  expect news(tab).starts_with("Reunited")
 }
 
 test "a route that was found once is followed without another search" {
