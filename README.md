@@ -51,7 +51,7 @@ These hold for every world and move, and not just in the twelve puzzles.
 - **The puzzles.** Each can be solved in its par and in no fewer moves, which a test finds by trying every shorter route. Each starts with its stars alone on the deck, and keeps its shuttles off the deck and off each other's tracks.
 - **What the page shows.** At every move of each solution and of two detours, page tests read back the board, the timetable and the twins' cards, and compare them with the proved rules. They read the chart at the end of each. Others compare with answers worked out by hand.
 - **Playing.** Generated runs of moves, undo, redo, starting over, changing puzzle, reloading and moves in a second tab are compared with a plain model, scores and saved attempts included. Clicks, damaged saves, full storage and the layout on a phone have examples.
-- **Hints.** Routes that are found after random wandering are lawful and end in a reunion. Page tests follow the hints to the end in two puzzles. The search is limited, so "No way turned up" doesn't mean that there is none. Expect it early in the last puzzle, where the hint then says how far to undo.
+- **Hints.** Routes that are found after random wandering are lawful and end in a reunion. Page tests follow the hints to the end in three puzzles. In two, generated runs check that moves which were undone don't make that way longer. The search is limited, so "No way turned up" doesn't mean that there is none. Expect it early in the last puzzle, where the hint then says how far to undo, or keeps to your own earlier moves if a way was found from them.
 
 How the sound sounds isn't checked at all, and nor are the colors, the animation or the shapes of the pieces.
 

@@ -20,9 +20,13 @@ pub live shown: Hint? = if @latest is some((turn, hint)) and turn == game.turn {
 
 pub live move: Move? = if @shown is some(:move(suggested)) { suggested } else { none }
 
-// The whole route that was last found in each puzzle. A player who follows the hints stays on it,
-// where a fresh search at each move could lead in circles.
-var found_routes = Map<Int, List<Move>>()
+// A whole route to a reunion. Its first `strayed` moves are the player's own, so they may be a
+// detour.
+data Route { moves: List<Move>, strayed: Int = 0 }
+
+// The route that was last found in each puzzle. A player who follows the hints stays on it, where a
+// fresh search at each move could lead in circles.
+var found_routes = Map<Int, Route>()
 
 fn shared_length(a: [Move], b: [Move]) -> Int {
   var length = 0
@@ -31,10 +35,11 @@ fn shared_length(a: [Move], b: [Move]) -> Int {
 }
 
 // Of the known routes to a reunion, returns the one that these moves kept to for longest.
-fn closest_route(played: [Move]) -> List<Move> {
-  solution = game.puzzle.solution
+fn closest_route(played: [Move]) -> Route {
+  solution = Route { moves: game.puzzle.solution }
   found = @found_routes.get(game.puzzle_index) else return solution
-  if shared_length(found, played) > shared_length(solution, played) { found } else { solution }
+  is_closer = shared_length(found.moves, played) > shared_length(solution.moves, played)
+  if is_closer { found } else { solution }
 }
 
 fn suggest(suggested: Move) {
@@ -48,9 +53,10 @@ pub action ask() {
   if game.is_won { return }
   played = game.attempt.route()
   route = closest_route(played)
-  followed = shared_length(route, played)
-  if followed == played.size {
-    suggest(route[followed])
+  followed = shared_length(route.moves, played)
+  is_on_route = followed == played.size
+  if is_on_route and followed >= route.strayed {
+    suggest(route.moves[followed])
     return
   }
 
@@ -61,14 +67,16 @@ pub action ask() {
   for _ in 0..most_frames {
     _ = await Window.next_frame()
     if game.turn != turn { return }
-    if search.advance(leads_per_frame) is some(rest) {
-      @found_routes[game.puzzle_index] = played + rest
-      suggest(rest[0])
-      return
-    }
+    rest = search.advance(leads_per_frame) else continue
+
+    // A route is only left for a shorter one, so each hint comes nearer to the end.
+    if is_on_route and route.moves.size <= played.size + rest.size { break }
+    @found_routes[game.puzzle_index] = Route { moves: played + rest, strayed: played.size }
+    suggest(rest[0])
+    return
   }
 
-  @latest = (turn, :lost(followed))
+  if is_on_route { suggest(route.moves[followed]) } else { @latest = (turn, :lost(followed)) }
 }
 
 pub fn Hint.text(self) -> Text {

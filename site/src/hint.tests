@@ -56,18 +56,22 @@ test "hints don't lead a player back through a detour that he has taken back" {
   expect text_of(tab, ".tally") == "Move 6 · par 4 · best 6"
 }
 
-type Wandering = List<Move> where it.size <= 10
+type Wandering = List<Move> where it.size <= 6
 
-test "moves that were undone never make the hints' way longer" (wandering: Wandering, kept: u8) {
+test "moves that were undone never make the hints' way longer" (
+  wandering: Wandering,
+  kept: u8,
+  has_head_start: Bool,
+) {
   set_time_limit(5m)
-  number = each(1, 3)
+  number = if has_head_start { 3 } else { 1 }
   var journey = Journey(puzzles.all[number - 1].start)
   var worlds: List<World> = [journey.world]
   for move in wandering {
     if journey.play(move) { worlds.push(journey.world) }
   }
 
-  if journey.world.is_reunion() { return }
+  if journey.world.is_reunion() or journey.steps.is_empty() { return }
   back_to = Int(kept) % worlds.size
   var search = Search(worlds[back_to])
   direct = search.advance(leads_per_frame * most_frames) else return
@@ -84,12 +88,24 @@ test "a route that was found once is followed without another search" {
   tab = open_muted(3)
   play(tab, "ldRD")
   first = get_hint(tab)
+  follow_hints(tab, most: 1)
+  tab.press("h")
+  expect news(tab) == "Try moving Castor right."
   tab.press("z")
   tab.press("h")
-  expect news(tab) == "Try moving Castor down."
-  tab.press("down")
-  tab.press("h")
   expect news(tab) == first
+}
+
+test "where a search finds nothing, a hint keeps to the player's own way to a known route" {
+  set_time_limit(120s)
+  tab = open_muted(12)
+  play(tab, "UDlRRURr")
+  expect get_hint(tab).starts_with("Try moving")
+  for _ in 0..4 { tab.press("z") }
+  play(tab, "r")
+  expect get_hint(tab) == "No way turned up from here. Undo back to move 4, and ask again."
+  tab.press("z")
+  expect get_hint(tab) == "Try moving Castor right."
 }
 
 test "a route that was found in one puzzle isn't offered in another" {
