@@ -151,3 +151,13 @@ test "a hint says to start over when the very first move was off every known rou
   play(tab, "RD")
   expect get_hint(tab) == "No way turned up from here. Start over, and ask again."
 }
+
+test "a refused move during a search doesn't hide that no way turned up" {
+  tab = open_muted(9)
+  play(tab, "RD")
+  tab.press("h")
+  tab.press("down")
+  expect news(tab) == "A star needs a bare square to slide onto."
+  wait(5s)
+  expect news(tab) == "No way turned up from here. Start over, and ask again."
+}
