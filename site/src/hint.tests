@@ -1,5 +1,5 @@
 import test_tabs { BrowserTab, becomes_true, css, wait }
-import ./helpers { is_drawn_at, news, open_muted, open_puzzle, play, play_moves, text_of }
+import ./helpers { is_drawn_at, news, open_muted, open_puzzle, play, play_moves, square, text_of }
 import ./rules/journey { Journey }
 import ./rules/puzzles
 import ./rules/world { World }
@@ -160,4 +160,30 @@ test "a refused move during a search doesn't hide that no way turned up" {
   expect news(tab) == "A star needs a bare square to slide onto."
   wait(5s)
   expect news(tab) == "No way turned up from here. Start over, and ask again."
+}
+
+// The things that a player can do without changing the attempt.
+type Fidget = bump | far_click | switch_twin | redo_nothing | same_puzzle
+
+test "every kind of answer is shown, whatever else the player does while he waits" {
+  set_time_limit(120s)
+  (number, letters, answer) = each(
+    (9, "RD", "No way turned up from here. Start over, and ask again."),
+    (9, "DURD", "No way turned up from here. Undo back to move 1, and ask again."),
+    (3, "ldRD", "Try moving Castor right."),
+  )
+
+  tab = open_muted(number)
+  play(tab, letters)
+  tab.press("h")
+  expect news(tab) == thinking
+  match Fidget.all[each(0..Fidget.all.size)] {
+    :bump => tab.press("down")
+    :far_click => tab.click(square(4, 1))
+    :switch_twin => tab.press("x")
+    :redo_nothing => tab.press("y")
+    :same_puzzle => tab.click("Puzzle {number}")
+  }
+
+  expect becomes_true(5s, () => news(tab) == answer)
 }
