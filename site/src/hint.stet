@@ -42,9 +42,15 @@ fn closest_route(played: [Move]) -> Route {
   if is_closer { found } else { solution }
 }
 
+// A hint shares its line with the game's complaints, and one of those would hide it.
+fn show(hint: Hint) {
+  game.clear_complaint()
+  @latest = (game.turn, hint)
+}
+
 fn suggest(suggested: Move) {
   game.select(suggested.who)
-  @latest = (game.turn, :move(suggested))
+  show(:move(suggested))
 }
 
 pub action ask() {
@@ -61,8 +67,7 @@ pub action ask() {
   }
 
   turn = copy game.turn
-  @latest = (turn, :thinking)
-  game.clear_complaint()
+  show(:thinking)
   var search = Search(game.attempt.world)
   for _ in 0..most_frames {
     _ = await Window.next_frame()
@@ -76,7 +81,7 @@ pub action ask() {
     return
   }
 
-  if is_on_route { suggest(route.moves[followed]) } else { @latest = (turn, :lost(followed)) }
+  if is_on_route { suggest(route.moves[followed]) } else { show(:lost(followed)) }
 }
 
 pub fn Hint.text(self) -> Text {

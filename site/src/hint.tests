@@ -170,7 +170,7 @@ test "every kind of answer is shown, whatever else the player does while he wait
   (number, letters, answer) = each(
     (9, "RD", "No way turned up from here. Start over, and ask again."),
     (9, "DURD", "No way turned up from here. Undo back to move 1, and ask again."),
-    (3, "ldRD", "Try moving Castor right."),
+    (12, "UDlRRURrl", "Try moving Castor right."),
   )
 
   tab = open_muted(number)
