@@ -13,6 +13,12 @@ The browser keeps your best scores, which puzzle is open and each puzzle's unfin
 
 It's HTML and SVG, written in Stet. Stet's pages are experimental, and this one has only been tried in Chromium.
 
+## Open questions
+
+- **Should a reunion's moves and chart be kept?** Only its score is. Keeping them would show the finished board when you come back to a puzzle, in place of a fresh one.
+- **Should a hint search for longer?** In the last puzzle, 35 of the 94 single steps off the solution get "No way turned up", though each can still be solved. A search eight times as long finds them all, but every real dead end would then take that long to report.
+- **Is undo allowed to turn clocks back?** The spec says that none runs backward. That's taken as a rule about moves.
+
 ## The rules
 
 - A square's rate is 4, less the pull of each star, and never below 0. A star's pull is its mass (3, 4 or 5) less its distance in steps, and never below 0.
@@ -29,9 +35,9 @@ These hold for every world and move, and not just in the twelve puzzles.
 
 - **Rates.** A square's rate is exactly what the first rule above gives, and adding a star never speeds time up.
 - **Clocks.** In a move, every twin, star and machine gains exactly the rate of its square. None runs backward.
-- **Machines.** A move changes nothing about a machine but its clock. By that clock, a gate is shut and then open for its set times, a shuttle goes to the end of its track and back, and a tree is ripe from its set tick on. Each does nothing until its countdown runs out, and acts at that tick. A shuttle that counts as outbound next goes outward, and otherwise back.
+- **Machines.** A move changes nothing about a machine but its clock. By that clock, a gate is shut and then open for its set times, a shuttle goes to the end of its track and back, and a tree is ripe from its set tick on. Each does nothing until its countdown runs out, and acts at that tick of its clock. (One move can take the clock past that tick, and right over a gate's opening.) A shuttle that counts as outbound next goes outward, and otherwise back.
 - **Which moves are allowed.** Before the reunion, a move is accepted if and only if it steps onto deck or a shuttle, not into a shut gate, and any star there can be pushed. That takes bare deck beyond it, and a strong twin for a neutron star. A refusal's reason is a true one, and a refused move changes nothing.
-- **What a move shifts.** It shifts one twin by one square, and only the star that he pushes. A twin who is then on a shuttle ends where that shuttle does, whether or not he was the one who moved. Nobody is left in empty space.
+- **What a move shifts.** It shifts one twin by one square, and only the star that he pushes. A twin who is then on a shuttle ends where that shuttle does, whether or not he was the one who moved. Nobody who was on the deck or a shuttle is left in empty space.
 - **Stars.** If each star is on the deck with its square to itself, a move keeps it so, as long as no shuttle flies over the deck.
 - **Fruit.** Either twin is strong after a move if and only if he already was, or he spent it under a tree that's ripe by its end.
 - **Reunions.** It's a reunion if and only if the twins share a square with the requested gap. No move is accepted after one.
@@ -43,7 +49,8 @@ These hold for every world and move, and not just in the twelve puzzles.
 
 - They say nothing about a call that panics. Overflow, indexes and the ranges of types are checked at run time wherever they aren't proved, and a failed check undoes that key press or click.
 - They're about values, and none says what's drawn, or that a key or a click asks for the right move.
-- That the page records a score only at a reunion rests on Stet's experimental model of a page. That it passes the right puzzle and number of moves is only tested.
+- That the page records a score only at a reunion rests on Stet's experimental model of a page. That it passes the right puzzle and number of moves is only tested. So is that it keeps the saved scores, since no claim stops it from replacing them all.
+- Saving and restoring an attempt is only tested, though the restored moves go through the proved rules.
 - The search's own loop, and the choice of a hint from the known routes, are only tested.
 
 ## What's only tested

@@ -15,7 +15,7 @@ import ./reunion { Reunion }
 import ./rules/progress { Progress }
 import ./sound
 
-// Whatever handler is added later, a score comes only from the function that needs a reunion.
+// Whatever handler is added later, only the function that needs a reunion can call `record`.
 claim never uses Progress.record except [game.record_score]
 
 view Page() {

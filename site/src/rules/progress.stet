@@ -1,7 +1,7 @@
 // What's remembered from one visit to the next. Puzzles are known by their titles.
 import json { Json }
 
-// Other files can't write `fewest_moves`, so a score changes only through `record`.
+// Other files can't write `fewest_moves`. They can only call `record`, or replace the whole value.
 pub type Progress { pub readonly fewest_moves: Map<Text, Int> = Map(), pub last_opened: Text = "" }
 pub Progress is Json
 
