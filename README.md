@@ -15,9 +15,8 @@ It's HTML and SVG, written in Stet. Stet's pages are experimental, and this one 
 
 ## Open questions
 
-- **Should a reunion's moves and chart be kept?** Only its score is. Keeping them would show the finished board when you come back to a puzzle, in place of a fresh one.
-- **Should a hint search for longer?** In the last puzzle, 35 of the 94 single steps off the solution get "No way turned up", though each can still be solved. A search eight times as long finds them all, but every real dead end would then take that long to report.
-- **Is undo allowed to turn clocks back?** The spec says that none runs backward. That's taken as a rule about moves.
+- **Should the workshop's undo outlast a reload?** The draft and its solution do, but the steps that led to it don't. So an edit that's followed by a reload has withdrawn the solution for good.
+- **Should a reload in the workshop stay there?** It does, taking the draft as the puzzle that was last open. A new tab shows the last puzzle that was played.
 
 ## The rules
 
@@ -28,6 +27,39 @@ It's HTML and SVG, written in Stet. Stet's pages are experimental, and this one 
 - A star only slides onto bare deck. Only a twin who has stood under a ripe tree can push a neutron star.
 - A reunion needs one square and the exact gap, with the right twin older.
 - No move turns a clock back. Undo isn't a move: it restores the whole world as it was, up to 1,000 steps back.
+- Several machines of one kind are lettered in reading order, and a shuttle by its dock.
+
+## The workshop
+
+These must always hold:
+
+- Every puzzle that can be shared, or opened from a link, is sound and can be solved in its par.
+- A link opens exactly the puzzle that its maker solved.
+- Nothing done to one puzzle, or to the draft, changes another's score or attempt.
+
+**Building.** There's one draft, which every tab shares and which outlasts a reload. It starts blank, or as a copy of any puzzle's start and title. Every edit can be undone, until a reload or an edit in another tab.
+
+| The maker sets | From | To |
+|-|-|-|
+| The board | 1 by 1 | 10 columns by 8 rows |
+| Stars, and machines | none | six of each |
+| The title, in Unicode code points, without spaces at its ends | 1 | 40 |
+| The gap, either way | 0 | 99 |
+| A twin's age, or a machine's clock | 0 | 99 |
+| A gate's shut and open times | 1 | 24 |
+| A shuttle's pace | 4 | 24 |
+| A shuttle's reach, in any heading | 1 | 9, which spans the widest board |
+| A tree's ripening tick | 1 | 99 |
+
+A star or a machine replaces the one that's on its square. Shrinking the board removes what falls outside it.
+
+**A sound draft** has both twins, and every star, gate and tree, on deck. Only the twins share a square. Each shuttle's track is inside the board, over empty space and clear of other tracks. It doesn't start at a reunion. An unsound draft can't be tried, and the page says what's wrong and marks the squares.
+
+**Trying it** has no hints, score or saved attempt. A reunion within 200 moves lets the draft be shared, and the shortest is its par. Any edit but the title's withdraws that solution, and undoing the edit restores it. Something that leaves the draft as it was isn't an edit.
+
+**A link** holds the puzzle and its solution after the `#`, so no server sees it. Opening one adds the puzzle to My puzzles, opens it and clears the address, so a reload shows whichever puzzle was last open. A link that's damaged, breaks a rule or isn't solved by its solution is refused, and changes nothing saved.
+
+**My puzzles** lists a puzzle once, with its first title and its shortest solution. Links are the same puzzle if they differ only in those, and the order in which pieces were placed makes no difference. Each has its own score and attempt, which go when it's removed. Removing the open one shows puzzle 1. Beating par doesn't change par. A made puzzle never counts as one of the twelve.
 
 ## What's proved
 
