@@ -12,6 +12,15 @@ pub fn gap(castors_lead: Int) -> Text {
   "{elder.label} {ticks(castors_lead.abs())} older"
 }
 
+// Machines of one kind are lettered if there are several. `index` is this one's place among them.
+pub fn letter(index: Int, count: Int) -> Char? {
+  if count > 1 { Char(u8('A' + index)) } else { none }
+}
+
+pub fn lettered(noun: Str, index: Int, count: Int) -> Text {
+  if letter(index, count) is some(it) { "{noun} {it}" } else { noun }
+}
+
 // Says what's still to be done.
 pub fn advice(world: World) -> Text {
   shortfall = world.requested_gap - world.gap()

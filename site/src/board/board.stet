@@ -4,7 +4,7 @@ import ../rules/journey { Journey }
 import ../rules/moves { Move }
 import ../rules/world { Who, World }
 import ./geometry { At, square_size }
-import ./machine_sprites { Countdown, GateSprite, ShuttleSprite, TreeSprite }
+import ./machine_sprites { Countdown, GateSprite, Letter, ShuttleSprite, TreeSprite }
 import ./star { StarSprite }
 import ./tile { Tile }
 import ./twin { TwinSprite }
@@ -53,7 +53,7 @@ pub view Board(journey: Journey, selected: Who, suggestion: Move?, on.pick: Squa
       if suggestion is some(move) {
         <At square={move.target(world)} data-piece="hint"><circle class="suggestion" r="40"/></At>
       }
-      <Countdowns world={world}/>
+      <Badges world={world}/>
       if not journey.steps.is_empty() { <Gains key={journey.steps.size} journey={journey}/> }
     </g>
   </svg>
@@ -71,18 +71,25 @@ view Machines(world: World) {
   }
 }
 
-// These are drawn apart from their machines, so that a twin never hides one.
-view Countdowns(world: World) {
+// Countdowns and letters are drawn apart from their machines, so that a twin never hides one.
+view Badges(world: World) {
   for i, gate in world.gates key i {
-    <At square={gate.square}><Countdown ticks={gate.ticks_to_change()}/></At>
+    <At square={gate.square}>
+      <Countdown ticks={gate.ticks_to_change()}/>
+      <Letter index={i} count={world.gates.size}/>
+    </At>
   }
   for i, shuttle in world.shuttles key i {
-    <At square={shuttle.square()}><Countdown ticks={shuttle.ticks_to_advance()}/></At>
+    <At square={shuttle.square()}>
+      <Countdown ticks={shuttle.ticks_to_advance()}/>
+      <Letter index={i} count={world.shuttles.size}/>
+    </At>
   }
   for i, tree in world.trees key i {
-    if not tree.is_ripe() {
-      <At square={tree.square}><Countdown ticks={tree.ticks_to_ripen()}/></At>
-    }
+    <At square={tree.square}>
+      if not tree.is_ripe() { <Countdown ticks={tree.ticks_to_ripen()}/> }
+      <Letter index={i} count={world.trees.size}/>
+    </At>
   }
 }
 

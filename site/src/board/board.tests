@@ -25,6 +25,18 @@ test "two gates count down separately" {
   expect text_of(tab, "{at(Square(5, 1))} .countdown") == "5"
 }
 
+test "machines are lettered only where there are several of a kind" {
+  tab = open_muted(11)
+  expect text_of(tab, "{at(Square(3, 1))} .letter") == "A"
+  expect text_of(tab, "{at(Square(5, 1))} .letter") == "B"
+  tab.click("Puzzle 9")
+  play(tab, "D")
+  expect text_of(tab, "{at(Square(4, 1))} .letter") == "A"
+  expect text_of(tab, "{at(Square(6, 1))} .letter") == "B"
+  tab.click("Puzzle 12")
+  expect text_of(tab, ".letter") == ""
+}
+
 test "a shuttle turns round at each end of its track" {
   tab = open_muted(6)
   expect pointing(tab, Square(5, 1)) == :left

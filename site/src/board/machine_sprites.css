@@ -20,6 +20,9 @@
 .countdown rect { fill: var(--ink); stroke: var(--night); stroke-width: 2 }
 .countdown text { fill: var(--night); font-size: 20px; font-weight: 700; text-anchor: middle }
 
+.letter rect { fill: var(--night); stroke: var(--ink); stroke-width: 2 }
+.letter text { fill: var(--ink); font-size: 26px; font-weight: 700; text-anchor: middle }
+
 @media (prefers-reduced-motion: no-preference) {
   .bars, .shuttle { transition: transform 300ms }
 }

@@ -1,4 +1,5 @@
 import ../rules/machines { Gate, Shuttle, Tree }
+import ../words
 
 pub view GateSprite(gate: Gate) {
   <g class="gate" class.open={gate.is_open()}>
@@ -41,5 +42,14 @@ pub view Countdown(ticks: Int) {
   <g class="countdown">
     <rect x="12" y="-49" width="38" height="26" rx="13"/>
     <text x="31" y="-29">"{ticks}"</text>
+  </g>
+}
+
+pub view Letter(index: Int, count: Int) {
+  letter = words.letter(index, count) else return
+
+  <g class="letter">
+    <rect x="-48" y="16" width="32" height="32" rx="9"/>
+    <text x="-32" y="41">"{letter}"</text>
   </g>
 }

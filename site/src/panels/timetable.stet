@@ -2,7 +2,7 @@
 import ../board/machine_sprites { GateSprite, ShuttleSprite, TreeSprite }
 import ../rules/machines { Gate, Shuttle, Tree }
 import ../rules/world { World }
-import ../words { ticks }
+import ../words { lettered, ticks }
 
 pub view Timetable(world: World) {
   if world.gates.is_empty() and world.shuttles.is_empty() and world.trees.is_empty() { return }
@@ -11,30 +11,42 @@ pub view Timetable(world: World) {
     <h3>"Timetable"</h3>
     <ul>
       for i, gate in world.gates key i {
-        <GateEntry gate={gate} rate={world.rate_at(gate.square)}/>
+        <GateEntry
+          name={lettered("Gate", i, world.gates.size)}
+          gate={gate}
+          rate={world.rate_at(gate.square)}
+        />
       }
       for i, shuttle in world.shuttles key i {
-        <ShuttleEntry shuttle={shuttle} rate={world.rate_at(shuttle.square())}/>
+        <ShuttleEntry
+          name={lettered("Shuttle", i, world.shuttles.size)}
+          shuttle={shuttle}
+          rate={world.rate_at(shuttle.square())}
+        />
       }
       for i, tree in world.trees key i {
-        <TreeEntry tree={tree} rate={world.rate_at(tree.square)}/>
+        <TreeEntry
+          name={lettered("Fruit", i, world.trees.size)}
+          tree={tree}
+          rate={world.rate_at(tree.square)}
+        />
       }
     </ul>
   </section>
 }
 
-view GateEntry(gate: Gate, rate: Int) {
+view GateEntry(name: Str, gate: Gate, rate: Int) {
   change = if gate.is_open() { "shuts" } else { "opens" }
 
-  <Entry news="Gate {change} in {ticks(gate.ticks_to_change())}" clock={gate.clock} rate={rate}>
+  <Entry news="{name} {change} in {ticks(gate.ticks_to_change())}" clock={gate.clock} rate={rate}>
     view picture() { <GateSprite gate={gate}/> }
     <Strip length={gate.cycle()} now={gate.phase()} ready_from={gate.shut_for}/>
   </Entry>
 }
 
-view ShuttleEntry(shuttle: Shuttle, rate: Int) {
+view ShuttleEntry(name: Str, shuttle: Shuttle, rate: Int) {
   <Entry
-    news="Shuttle moves in {ticks(shuttle.ticks_to_advance())}"
+    news="{name} moves in {ticks(shuttle.ticks_to_advance())}"
     clock={shuttle.clock}
     rate={rate}
   >
@@ -47,11 +59,11 @@ view ShuttleEntry(shuttle: Shuttle, rate: Int) {
   </Entry>
 }
 
-view TreeEntry(tree: Tree, rate: Int) {
+view TreeEntry(name: Str, tree: Tree, rate: Int) {
   news = if tree.is_ripe() {
-    "Fruit is ripe"
+    "{name} is ripe"
   } else {
-    "Fruit ripens in {ticks(tree.ticks_to_ripen())}"
+    "{name} ripens in {ticks(tree.ticks_to_ripen())}"
   }
 
   <Entry news={news} clock={tree.clock} rate={rate}>

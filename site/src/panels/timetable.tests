@@ -67,7 +67,7 @@ test "each strip marks where its machine is in its cycle" {
 test "two gates each have their own rate and countdown" {
   tab = open_muted(11)
   play(tab, "L")
-  expect text_of(tab, "li strong") == "Gate opens in 3 ticks | Gate opens in 5 ticks"
+  expect text_of(tab, "li strong") == "Gate A opens in 3 ticks | Gate B opens in 5 ticks"
   expect text_of(tab, "li small") == "clock 3, rate 3 | clock 2, rate 2"
 }
 
@@ -104,7 +104,17 @@ fn rows_for(world: World) -> List<Row> {
     now: min(tree.clock, tree.ripe_at),
   })
 
-  gates + shuttles + trees
+  with_letters(gates) + with_letters(shuttles) + with_letters(trees)
+}
+
+fn with_letters(take rows: List<Row>) -> List<Row> {
+  if rows.size == 1 { return rows }
+  for i in 0..rows.size {
+    (noun, rest) = rows[i].news.cut(' ')
+    rows[i].news = "{noun} {["A", "B"][i]} {rest else ""}"
+  }
+
+  rows
 }
 
 fn expect_rows(tab: BrowserTab, world: World) {
