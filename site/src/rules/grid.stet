@@ -25,6 +25,9 @@ pub fn Square.toward(self, direction: Direction, steps: Int = 1) -> Square {
 // Distance is counted in steps, and there are no diagonal ones.
 pub fn Square.steps_to(self, other: Square) -> Int { (@x - other.x).abs() + (@y - other.y).abs() }
 
+// A key that sorts squares by row, and then by column.
+pub fn Square.reading_order(self) -> (Int, Int) { (@y, @x) }
+
 // The decks are the squares that twins and stars rest on. Everything else is empty space.
 pub data Decks { rows: List<List<Bool>> }
 
