@@ -1,4 +1,6 @@
 // A puzzle's start as its maker has it, which may be unfinished or unsound.
+import bytes { Bytes }
+import json { Json }
 import ./gravity { Star }
 import ./grid { Decks, Square }
 import ./journey { Ages, ages_in }
@@ -34,6 +36,7 @@ pub data Design {
   shuttles: List<Shuttle> = [],
   trees: List<Tree> = [],
 }
+pub Design is Bytes, Json
 
 pub fn Design.blank() -> Design {
   Design { decks: Decks { rows: List.filled(5, List.filled(7, false)) } }

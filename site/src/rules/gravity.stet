@@ -1,4 +1,6 @@
 // How stars slow time.
+import bytes { Bytes }
+import json { Json }
 import ./grid { Square }
 
 // A clock that's far from every star gains this many ticks with each move.
@@ -14,6 +16,7 @@ pub table StarKind | mass: Int | label: Str     | needs_strength: Bool {
 }
 
 pub data Star { kind: StarKind, square: Square, clock: Ticks = 0 }
+pub Star is Bytes, Json
 
 // A star takes its mass off its own square's rate, and one tick less for each step away.
 fn Star.drag_on(self, square: Square) -> Ticks { max(0, @kind.mass - @square.steps_to(square)) }

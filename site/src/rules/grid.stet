@@ -1,6 +1,9 @@
 // Squares, and which of them can be stood on. The top left square is (0, 0).
+import bytes { Bytes }
+import json { Json }
 
 pub data Square { x: Int, y: Int }
+pub Square is Bytes, Json
 
 pub table Direction | dx: Int | dy: Int {
   up                | 0       | -1
@@ -30,6 +33,7 @@ pub fn Square.reading_order(self) -> (Int, Int) { (@y, @x) }
 
 // The decks are the squares that twins and stars rest on. Everything else is empty space.
 pub data Decks { rows: List<List<Bool>> }
+pub Decks is Bytes, Json
 
 pub fn Decks.has(self, square: Square) -> Bool {
   spec is_on_map = 0 <= square.y < @rows.size and 0 <= square.x < @rows[square.y].size

@@ -1,9 +1,12 @@
 // One attempt at a puzzle: the world as it stands, and the record of both lives so far.
+import bytes { Bytes }
+import json { Json }
 import ./gravity { Ticks, full_rate }
 import ./moves { Move }
 import ./world { Who, World }
 
 pub data Ages { castor: Ticks, pollux: Ticks }
+pub Ages is Bytes, Json
 
 pub fn Ages.of(self, who: Who) -> Ticks {
   claim if who == :castor { result == @castor }

@@ -1,5 +1,7 @@
 // Gates, shuttles and fruit trees. Each is just a fixed timetable and a clock. What it's doing is
 // worked out from those two and never stored, so nothing but its own clock can make it act.
+import bytes { Bytes }
+import json { Json }
 import ./gravity { Ticks }
 import ./grid { Direction, Square }
 
@@ -7,6 +9,7 @@ pub type Positive = Int where it >= 1
 
 // A gate is shut and then open, over and over.
 pub data Gate { square: Square, shut_for: Positive, open_for: Positive, clock: Ticks = 0 }
+pub Gate is Bytes, Json
 
 pub fn Gate.cycle(self) -> Positive { @shut_for + @open_for }
 
@@ -28,6 +31,7 @@ pub data Shuttle {
   pace: Positive,
   clock: Ticks = 0,
 }
+pub Shuttle is Bytes, Json
 
 pub fn Shuttle.stop(self, steps: Int) -> Square { @dock.toward(@heading, steps: steps) }
 
@@ -56,6 +60,7 @@ pub fn Shuttle.ticks_to_advance(self) -> Positive { @pace - @clock % @pace }
 
 // Once a tree is ripe it stays ripe, and has enough fruit for both twins.
 pub data Tree { square: Square, ripe_at: Positive, clock: Ticks = 0 }
+pub Tree is Bytes, Json
 
 pub fn Tree.is_ripe(self) -> Bool { @clock >= @ripe_at }
 pub fn Tree.ticks_to_ripen(self) -> Ticks { max(0, @ripe_at - @clock) }

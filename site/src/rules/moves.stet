@@ -1,5 +1,6 @@
 // What a move does. A twin steps, pushing any star that's in his way. Then everything ages by the
 // rate of the square that it's on, and the shuttles take their riders with them.
+import bytes { Bytes }
 import json { Json }
 import ./gravity { Star, Ticks, lawful_rate }
 import ./grid { Direction, Square }
@@ -7,7 +8,7 @@ import ./machines { Gate, Shuttle, Tree }
 import ./world { Twin, Who, World }
 
 pub data Move { who: Who, direction: Direction }
-pub Move is Json
+pub Move is Bytes, Json
 
 pub type Refusal = empty_space | gate_shut | too_heavy | star_blocked
 

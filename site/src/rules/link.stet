@@ -1,0 +1,36 @@
+// The code in a link, which is a draft's bytes and then their checksum.
+import bytes
+import codec
+import crc
+import ./draft { Draft }
+import ./made { Made }
+
+const checksum_size = 8
+
+pub data Damaged {}
+
+pub fn write(puzzle: Made) -> Text { encode(puzzle.draft) }
+
+pub fn open(code: Str) -> Made {
+  // No code opens a puzzle but the one that was written for it.
+  claim if succeeds { write(result) == code }
+
+  Made.check(decode(code) else fail Damaged {})
+}
+
+// The checksum is in hex, since a chat app may leave a last "-" or "_" out of a link.
+fn encode(draft: Draft) -> Text {
+  payload = bytes.encode(draft)
+  var checksum = List<u8>()
+  checksum.put_be32(crc.crc32(0, payload))
+  codec.base64_url(payload) + codec.hex(checksum)
+}
+
+fn decode(code: Str) -> Draft? {
+  if code.size < checksum_size { return none }
+  body = code.bytes[..code.size - checksum_size]
+  draft = try bytes.try_decode<Draft>(try codec.from_base64_exact(body, codec.base64_url_safe))
+  if encode(draft) == code { draft } else { none }
+}
+
+pub proof fn a_code_reads_back(draft: Draft) { claim decode(encode(draft)) == draft }
