@@ -1,6 +1,7 @@
 // Twins Out of Step, a puzzle in which stars slow the clocks around them.
 import icons { Icon }
 import widgets/tooltips
+import ./arrival { Arrival }
 import ./board/board { Board }
 import ./commands
 import ./controls { Controls }
@@ -12,11 +13,15 @@ import ./panels/request { Request }
 import ./panels/timetable { Timetable }
 import ./picker { Picker }
 import ./reunion { Reunion }
+import ./rules/link
 import ./rules/progress { Progress }
 import ./sound
 
 // Whatever handler is added later, only the function that needs a reunion can call `record`.
 claim never uses Progress.record except [game.record_score]
+
+// Tests forge links with `encode`. The page only writes one for a puzzle that has been checked.
+claim never uses link.encode except [link.write, link.open]
 
 view Page() {
   <div class="page dark" on.keydown={commands.press(event)}>
@@ -26,6 +31,7 @@ view Page() {
       <Instruments/>
     </main>
     if game.is_won { <Reunion/> }
+    <Arrival/>
     <tooltips.Tooltips/>
   </div>
 }
@@ -59,14 +65,14 @@ view Stage() {
       <h2>{game.puzzle.title}</h2>
       <p class="tally">
         "Move {game.attempt.steps.size} · par {game.puzzle.par()}"
-        if game.fewest_moves(game.puzzle) is some(best) { " · best {best}" }
+        if game.fewest_moves(game.key) is some(best) { " · best {best}" }
       </p>
       <p class="story">{game.puzzle.story}</p>
     </hgroup>
     <div class="stage">
       <div class="sky">
         <Board
-          key={game.puzzle_index}
+          key={game.key}
           journey={game.attempt}
           selected={game.selected}
           suggestion={hint.move}

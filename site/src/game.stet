@@ -1,18 +1,21 @@
 // The game that's being played, and everything that a player can do to it.
 import storage
 import extra/undo
+import ./rules/collection
 import ./rules/grid { Direction, Square }
 import ./rules/journey { Journey }
+import ./rules/made { Made }
 import ./rules/moves { Move }
 import ./rules/progress { Progress }
 import ./rules/puzzles { Puzzle }
 import ./rules/world { Who }
+import ./shelf
 import ./sound
 import ./words
 
 live saved = storage.slot("twins-out-of-step", Progress())
 
-// The moves of each puzzle's unfinished attempt, by its title. They're kept apart from the scores,
+// The moves of each puzzle's unfinished attempt, by its key. They're kept apart from the scores,
 // so that a save at every move can't put those at risk.
 live saved_routes = storage.slot(
   "twins-out-of-step-attempts",
@@ -20,10 +23,22 @@ live saved_routes = storage.slot(
   on.outside_change: if saved_route() != unfinished_route() { resume() },
 )
 
-pub var puzzle_index: Int =
-  puzzles.all.find_where(it => it.title == @saved.value.last_opened) else 0
+// An original is one of the twelve.
+pub type Source = original(Int) | made(Made)
 
-pub live puzzle = puzzles.all[@puzzle_index]
+pub var source = source_for(@saved.value.last_opened)
+
+// The list may learn a shorter solution while a made puzzle is open.
+pub live puzzle: Puzzle = match @source {
+  :original(index) => puzzles.all[index]
+  :made(opened) => as_puzzle(shelf.find(opened.draft.design) else opened)
+}
+
+// What the open puzzle's score and attempt are saved under.
+pub live key: Text = match @source {
+  :original(index) => puzzles.all[index].title
+  :made(opened) => collection.key(opened.draft.design)
+}
 
 pub var attempt = Journey(@puzzle.start)
 var history = undo.History<Journey>.new()
@@ -41,25 +56,44 @@ pub live is_won = @attempt.world.is_reunion()
 pub live can_undo = @history.can_undo()
 pub live can_redo = @history.can_redo()
 
-// The search goes on from this puzzle, and then comes round to any that were skipped.
-pub live next_unsolved = List
-  .filled_by(puzzles.all.size, i => (@puzzle_index + i) % puzzles.all.size)
-  .first_where(index => index != @puzzle_index and fewest_moves(puzzles.all[index]) is none)
+fn source_for(wanted: Str) -> Source {
+  if shelf.listed.first_where(it => collection.key(it.draft.design) == wanted) is some(found) {
+    return :made(found)
+  }
 
-pub fn fewest_moves(solved: Puzzle) -> Int? { @saved.value.fewest_moves.get(solved.title) }
+  :original(puzzles.all.find_where(it => it.title == wanted) else 0)
+}
+
+fn as_puzzle(opened: Made) -> Puzzle {
+  story = "This one came from a workshop. Its par is its maker's best, so you may be able to beat it."
+  Puzzle { title: opened.draft.title, story, start: opened.start, solution: opened.draft.solution }
+}
+
+// The search goes on from this puzzle, and then comes round to any that were skipped.
+pub fn next_unsolved(after: Int) -> Int? {
+  List.filled_by(puzzles.all.size, i => (after + i) % puzzles.all.size)
+    .first_where(index => index != after and fewest_moves(puzzles.all[index].title) is none)
+}
+
+pub fn fewest_moves(puzzle_key: Str) -> Int? { @saved.value.fewest_moves.get(puzzle_key) }
 
 task resume_last_visit { resume() }
 
 pub fn open(index: Int) {
-  if index == @puzzle_index { return }
-  @puzzle_index = index
-  resume()
-
-  title = copy @puzzle.title
-  @saved.change(it => it.last_opened = copy title)
+  if @source != :original(index) { switch_to(:original(index)) }
 }
 
-fn saved_route() -> List<Move> { @saved_routes.value.get(@puzzle.title) else [] }
+pub fn open_made(chosen: Made) { switch_to(:made(chosen)) }
+
+fn switch_to(take chosen: Source) {
+  @source = chosen
+  resume()
+
+  opened = copy @key
+  @saved.change(it => it.last_opened = copy opened)
+}
+
+fn saved_route() -> List<Move> { @saved_routes.value.get(@key) else [] }
 
 // After a reunion there's nothing to come back to, so the puzzle starts afresh next time.
 fn unfinished_route() -> List<Move> {
@@ -83,8 +117,8 @@ fn resume() {
 
 // This follows each change that the player makes to the attempt.
 fn end_turn() {
-  (title, route) = (copy @puzzle.title, unfinished_route())
-  @saved_routes.change(it => it[title] = copy route)
+  (played, route) = (copy @key, unfinished_route())
+  @saved_routes.change(it => it[played] = copy route)
   begin_turn()
 }
 
@@ -92,8 +126,8 @@ fn record_score() {
   // Only a reunion earns a score.
   proved require @attempt.world.is_reunion()
 
-  (title, move_count) = (copy @puzzle.title, @attempt.steps.size)
-  @saved.change(it => it.record(title, move_count))
+  (solved, move_count) = (copy @key, @attempt.steps.size)
+  @saved.change(it => it.record(solved, move_count))
 }
 
 fn begin_turn() {

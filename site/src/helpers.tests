@@ -1,5 +1,7 @@
 import test_tabs { BrowserTab, css, open_tab }
+import ./rules/draft { Draft }
 import ./rules/journey { Journey }
+import ./rules/link
 import ./rules/moves { Move }
 import ./rules/puzzles
 import ./rules/sketch { route }
@@ -15,6 +17,18 @@ pub fn open_muted(number: Int) -> BrowserTab {
   tab = open_puzzle(number)
   tab.click("Sound")
   tab
+}
+
+pub fn address_of(draft: Draft) -> Text { "/#{link.encode(draft)}" }
+
+pub fn open_link(draft: Draft) -> BrowserTab {
+  tab = open_tab(address_of(draft))
+  tab.click("Sound")
+  tab
+}
+
+pub fn everything_saved(tab: BrowserTab) -> List<Text?> {
+  ["", "-attempts", "-made"].map(slot => tab.stored(:local, "twins-out-of-step{slot}"))
 }
 
 // The numbers that are drawn on a row of squares, from left to right.
@@ -42,6 +56,15 @@ pub fn play_moves(tab: BrowserTab, moves: [Move]) {
 }
 
 pub fn play(tab: BrowserTab, letters: Str) { play_moves(tab, route(letters)) }
+
+// Solves `examples.clockwork`, and checks it against figures that were worked out by hand.
+pub fn play_clockwork(tab: BrowserTab) {
+  play(tab, "R")
+  expect news(tab) == "There's nothing to stand on there."
+  play(tab, "lRRrRlR")
+  expect news(tab).starts_with("Reunited") and text_of(tab, ".age") == "33 | 26"
+  expect text_of(tab, "li small") == "clock 30, rate 4 | clock 32, rate 4 | clock 29, rate 4"
+}
 
 // A tour is a puzzle's number and some moves. The last two show what no solution does: Pollux with
 // fruit, and a rider who is carried there and back.

@@ -26,7 +26,7 @@ data Route { moves: List<Move>, strayed: Int = 0 }
 
 // The route that was last found in each puzzle. A player who follows the hints stays on it, where a
 // fresh search at each move could lead in circles.
-var found_routes = Map<Int, Route>()
+var found_routes = Map<Text, Route>()
 
 fn shared_length(a: [Move], b: [Move]) -> Int {
   var length = 0
@@ -37,7 +37,7 @@ fn shared_length(a: [Move], b: [Move]) -> Int {
 // Of the known routes to a reunion, returns the one that these moves kept to for longest.
 fn closest_route(played: [Move]) -> Route {
   solution = Route { moves: game.puzzle.solution }
-  found = @found_routes.get(game.puzzle_index) else return solution
+  found = @found_routes.get(game.key) else return solution
   is_closer = shared_length(found.moves, played) > shared_length(solution.moves, played)
   if is_closer { found } else { solution }
 }
@@ -76,7 +76,7 @@ pub action ask() {
 
     // A route is only left for a shorter one, so each hint comes nearer to the end.
     if is_on_route and route.moves.size <= played.size + rest.size { break }
-    @found_routes[game.puzzle_index] = Route { moves: played + rest, strayed: played.size }
+    @found_routes[game.key] = Route { moves: played + rest, strayed: played.size }
     suggest(rest[0])
     return
   }

@@ -1,5 +1,6 @@
 import test_tabs { BrowserTab, becomes_true, css, wait }
 import ./helpers { is_drawn_at, news, open_muted, open_puzzle, play, play_moves, square, text_of }
+import ./rules/examples { corridor }
 import ./rules/journey { Journey }
 import ./rules/puzzles
 import ./rules/world { World }
@@ -116,6 +117,16 @@ test "a route that was found in one puzzle isn't offered in another" {
   play(tab, "U")
   follow_hints(tab)
   expect news(tab) == "Reunited, with Pollux 6 ticks older!"
+}
+
+test "nor is it offered in another puzzle of the same title" {
+  tab = helpers.open_link(corridor())
+  play(tab, "R")
+  _ = get_hint(tab)
+  tab.visit(helpers.address_of(corridor("rrRR", gap: 2)))
+  play(tab, "R")
+  follow_hints(tab)
+  expect news(tab) == "Reunited, with Castor 2 ticks older!"
 }
 
 test "there's no hint after a reunion" {

@@ -9,7 +9,7 @@ table Standing | label: Str {
 }
 
 fn standing_in(puzzle: Puzzle) -> Standing {
-  best = game.fewest_moves(puzzle) else return :unsolved
+  best = game.fewest_moves(puzzle.title) else return :unsolved
   if best <= puzzle.par() { :at_par } else { :solved }
 }
 
@@ -20,7 +20,7 @@ pub view Picker() {
       <button
         class="plain {standing.name}"
         aria-label="Puzzle {index + 1}"
-        aria-current={if index == game.puzzle_index { "true" }}
+        aria-current={if game.source == :original(index) { "true" }}
         data-tip="{puzzle.title}: {standing.label}"
         on.click={game.open(index)}
       >

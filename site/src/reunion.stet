@@ -31,13 +31,13 @@ pub view Reunion() {
     </p>
     <p class="score">{words.score(game.attempt.steps.size, game.puzzle.par())}</p>
     <Chart journey={game.attempt}/>
-    if game.next_unsolved is none {
+    if game.source is :original(solved) and game.next_unsolved(solved) is none {
       <p class="score">"You've solved all {puzzles.all.size} puzzles."</p>
     }
     <div class="choices">
       <button on.click={@is_open = false}>"See the board"</button>
       <button on.click={game.start_over()}>"Play again"</button>
-      if game.next_unsolved is some(index) {
+      if game.source is :original(solved) and game.next_unsolved(solved) is some(index) {
         <button class="primary" autofocus on.click={game.open(index)}>"Next puzzle"</button>
       }
     </div>

@@ -63,5 +63,6 @@ pub fn news(journey: Journey, selected: Who) -> Text {
 
 pub fn score(move_count: Int, par: Int) -> Text {
   taken = move_count.with_noun("move", "moves")
+  if move_count < par { return "★ {taken}, which beats par." }
   if move_count > par { "{taken}. It can be done in {par}." } else { "★ {taken}, which makes par." }
 }

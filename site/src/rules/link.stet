@@ -2,6 +2,7 @@
 import bytes
 import codec
 import crc
+import ./design { Design }
 import ./draft { Draft }
 import ./made { Made }
 
@@ -18,8 +19,10 @@ pub fn open(code: Str) -> Made {
   Made.check(decode(code) else fail Damaged {})
 }
 
+pub fn design_code(design: Design) -> Text { codec.base64_url(bytes.encode(design)) }
+
 // The checksum is in hex, since a chat app may leave a last "-" or "_" out of a link.
-fn encode(draft: Draft) -> Text {
+pub fn encode(draft: Draft) -> Text {
   payload = bytes.encode(draft)
   var checksum = List<u8>()
   checksum.put_be32(crc.crc32(0, payload))

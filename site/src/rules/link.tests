@@ -55,8 +55,13 @@ test "a forged link's numbers can be of any size" (gap: Int, x: Int, reach: u32)
   expect open(encode(draft)) fails Flaw.breaks_a_rule
 }
 
-test "any draft reads back, and is opened as it is or refused" (draft: Draft) {
+test "any draft reads back, and opening it never panics" (draft: Draft) {
   expect decode(encode(draft)) == draft
-  opened = open(encode(draft)) catch Flaw(_) { return }
-  expect opened.draft == draft
+  opened = some(open(encode(draft)).draft) catch Flaw(_) { none }
+  expect opened is none or opened == draft
+}
+
+test "a link that has already been sent still opens" {
+  code = "g2wt_j5oTkhDb3JyaWRvconRDSES5T2tQQ1i2Glxp3H5-vqCi634sgAAYIGvmWFFAQEBAQGCi634sgAAoQP5GlA78KYAwHSEgout-LIEAAFgYILRDa1BAACmAnsABxjA0Q3ABlXA0Q3AOv7A0Q3ABlXA0Q3ABlXA0Q3AOv7A0Q3AOv463bfd28e"
+  expect open(code).draft == corridor()
 }

@@ -31,6 +31,12 @@ pub fn Made.check(draft: Draft) -> Made {
 
 pub fn Made.par(self) -> Int { @draft.solution.size }
 
+pub fn Made.titled_as(self, other: Made) -> Made {
+  claim result.start == @start and result.draft == Draft { ..@draft, title: other.draft.title }
+
+  Made { ..self, draft: Draft { ..@draft, title: other.draft.title } }
+}
+
 // Whether every move is allowed, and the last one, and no other, makes a reunion.
 pub fn solves(world: World, route: [Move]) -> Bool {
   claim result == leads_to_reunion(world, route)

@@ -1,4 +1,5 @@
-// What's remembered from one visit to the next. Puzzles are known by their titles.
+// What's remembered from one visit to the next. The twelve are known by their titles, and a made
+// puzzle by `collection.key`.
 import json { Json }
 
 // Other files can't write `fewest_moves`. They can only call `record`, or replace the whole value.
@@ -7,8 +8,8 @@ pub Progress is Json
 
 pub fn Progress.new() -> Progress { Progress {} }
 
-pub fn Progress.record(edit self, title: Str, move_count: Int) {
-  claim @fewest_moves.get(title) is some(best) and best <= move_count
+pub fn Progress.record(edit self, key: Str, move_count: Int) {
+  claim @fewest_moves.get(key) is some(best) and best <= move_count
 
   // No score is ever lost or made worse.
   claim every other, before in old @fewest_moves {
@@ -16,13 +17,13 @@ pub fn Progress.record(edit self, title: Str, move_count: Int) {
   }
 
   // Nor is one ever better than what was played, or given for another puzzle.
-  claim @fewest_moves.get(title) == some(move_count)
-    or @fewest_moves.get(title) == (old @fewest_moves).get(title)
+  claim @fewest_moves.get(key) == some(move_count)
+    or @fewest_moves.get(key) == (old @fewest_moves).get(key)
   claim every other: Text {
-    other == title or @fewest_moves.get(other) == (old @fewest_moves).get(other)
+    other == key or @fewest_moves.get(other) == (old @fewest_moves).get(other)
   }
 
   claim @last_opened == old @last_opened
 
-  @fewest_moves[title] = min(move_count, @fewest_moves.get(title) else move_count)
+  @fewest_moves[key] = min(move_count, @fewest_moves.get(key) else move_count)
 }

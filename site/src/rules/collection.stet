@@ -1,0 +1,38 @@
+// The made puzzles that a player has opened, oldest first.
+import ./design { Design }
+import ./link
+import ./made { Made }
+import ./puzzles
+
+// Puzzles that differ only in title or solution are the same puzzle.
+pub fn position(listed: [Made], design: Design) -> Size? {
+  listed.find_where(it => it.draft.design == design)
+}
+
+pub fn add(edit listed: List<Made>, puzzle: Made) {
+  spec known = position(old listed, puzzle.draft.design)
+  claim if known is none { listed == old listed + [puzzle] }
+
+  // A puzzle is listed once, with its first title and the shorter solution.
+  claim if known is some(i) {
+    listed.size == old listed.size
+      and listed[i].draft.design == puzzle.draft.design
+      and listed[i].draft.title == (old listed)[i].draft.title
+      and listed[i].par() == min(puzzle.par(), (old listed)[i].par())
+      and (every j, other in old listed { j == i or listed[j] == other })
+  }
+
+  if position(listed, puzzle.draft.design) is some(i) {
+    if puzzle.par() < listed[i].par() { listed[i] = puzzle.titled_as(listed[i]) }
+  } else {
+    listed.push(puzzle)
+  }
+}
+
+// What a made puzzle's score and attempt are saved under. It spells out the whole design.
+pub fn key(design: Design) -> Text { "#{link.design_code(design)}" }
+
+pub proof fn each_puzzle_has_a_key_of_its_own(a: Design, b: Design) {
+  claim if key(a) == key(b) { a == b }
+  claim every original in puzzles.all { key(a) != original.title }
+}
