@@ -1,5 +1,6 @@
 // Twins Out of Step, a puzzle in which stars slow the clocks around them.
 import icons { Icon }
+import widgets/dialog
 import widgets/tooltips
 import ./arrival { Arrival }
 import ./board/board { Board }
@@ -8,6 +9,7 @@ import ./controls { Controls }
 import ./game
 import ./help { Help }
 import ./hint
+import ./my_puzzles { MyPuzzles }
 import ./panels/chart { Chart }
 import ./panels/request { Request }
 import ./panels/timetable { Timetable }
@@ -20,6 +22,10 @@ import ./sound
 // Whatever handler is added later, only the function that needs a reunion can call `record`.
 claim never uses Progress.record except [game.record_score]
 
+// A score is only forgotten with its puzzle, and after a yes.
+claim never uses Progress.forget except [game.remove]
+claim before game.remove(_) { dialog.confirm returned true }
+
 // Tests forge links with `encode`. The page only writes one for a puzzle that has been checked.
 claim never uses link.encode except [link.write, link.open]
 
@@ -31,7 +37,9 @@ view Page() {
       <Instruments/>
     </main>
     if game.is_won { <Reunion/> }
+    <MyPuzzles/>
     <Arrival/>
+    <dialog.ConfirmDialog/>
     <tooltips.Tooltips/>
   </div>
 }
@@ -42,6 +50,11 @@ view Header() {
   <header>
     <h1>"Twins " <span>"Out of Step"</span></h1>
     <Picker/>
+    <div class="places">
+      <button class="ghost" on.click={my_puzzles.show()}>
+        <Icon name={icons.library}/>"My puzzles"
+      </button>
+    </div>
     <div class="extras">
       <button
         class="ghost icon"

@@ -93,6 +93,20 @@ fn switch_to(take chosen: Source) {
   @saved.change(it => it.last_opened = copy opened)
 }
 
+pub fn remove(unwanted: Made) {
+  removed = collection.key(unwanted.draft.design)
+  @saved.change(it => it.forget(removed))
+  @saved_routes.change(it => _ = it.swap_remove(removed))
+  shelf.remove(unwanted.draft.design)
+}
+
+// It may have been removed in another tab.
+task leave_removed_puzzle {
+  run while @source is :made(opened) and shelf.find(opened.draft.design) is none
+
+  open(0)
+}
+
 fn saved_route() -> List<Move> { @saved_routes.value.get(@key) else [] }
 
 // After a reunion there's nothing to come back to, so the puzzle starts afresh next time.

@@ -2,6 +2,7 @@
 import widgets/dialog
 import ./board/twin { Portrait }
 import ./game
+import ./my_puzzles
 import ./panels/chart { Chart }
 import ./rules/puzzles
 import ./rules/world { Who }
@@ -39,6 +40,18 @@ pub view Reunion() {
       <button on.click={game.start_over()}>"Play again"</button>
       if game.source is :original(solved) and game.next_unsolved(solved) is some(index) {
         <button class="primary" autofocus on.click={game.open(index)}>"Next puzzle"</button>
+      }
+      if game.source is :made(_) {
+        <button
+          class="primary"
+          autofocus
+          on.click={
+            @is_open = false
+            my_puzzles.show()
+          }
+        >
+          "My puzzles"
+        </button>
       }
     </div>
   </dialog.Dialog>

@@ -23,3 +23,9 @@ pub fn add(puzzle: Made) {
     saved = puzzles.map(link.write)
   })
 }
+
+pub fn remove(design: Design) {
+  @codes.change(saved => {
+    saved = read_all(saved).filter(it => it.draft.design != design).map(link.write)
+  })
+}

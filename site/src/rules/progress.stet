@@ -27,3 +27,12 @@ pub fn Progress.record(edit self, key: Str, move_count: Int) {
 
   @fewest_moves[key] = min(move_count, @fewest_moves.get(key) else move_count)
 }
+
+pub fn Progress.forget(edit self, key: Str) {
+  claim not @fewest_moves.has(key)
+  claim every other: Text {
+    other == key or @fewest_moves.get(other) == (old @fewest_moves).get(other)
+  }
+
+  _ = @fewest_moves.swap_remove(key)
+}
