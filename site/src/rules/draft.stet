@@ -3,6 +3,7 @@ import bytes { Bytes }
 import json { Json }
 import unicode
 import ./design { Design }
+import ./edits { Edit }
 import ./moves { Move }
 
 pub const longest_title = 40
@@ -20,4 +21,28 @@ pub fn is_title(text: Str) -> Bool {
 
 pub fn Draft.is_within_limits(self) -> Bool {
   is_title(@title) and @design.is_within_limits() and @solution.size <= longest_solution
+}
+
+// Returns false if the edit would pass a limit, as a seventh star does.
+pub fn Draft.apply(edit self, change: Edit) -> Bool {
+  claim @solution == (if @design == old @design { old @solution } else { [] })
+  claim @title == old @title
+  claim if result { @design.is_within_limits() } else { identical(self, old self) }
+
+  next = edits.edited(@design, change)
+  if not next.is_within_limits() { return false }
+  if next != @design { @solution = [] }
+  @design = next
+  true
+}
+
+// Keeps a route that solved `solved`, if that's still the design and the route is the best so far.
+pub fn Draft.offer(edit self, solved: Design, route: [Move]) {
+  claim identical(self, Draft { ..old self, solution: @solution })
+  claim @solution == old @solution or (solved == @design and @solution == route)
+  claim if old @solution.size > 0 { 0 < @solution.size <= old @solution.size }
+  claim if solved == @design and 1 <= route.size <= 200 { 1 <= @solution.size <= route.size }
+
+  is_best = @solution.is_empty() or route.size < @solution.size
+  if solved == @design and 1 <= route.size <= longest_solution and is_best { @solution = route }
 }
