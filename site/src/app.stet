@@ -9,6 +9,7 @@ import ./controls { Controls }
 import ./game
 import ./help { Help }
 import ./hint
+import ./layout { Layout }
 import ./my_puzzles { MyPuzzles }
 import ./panels/chart { Chart }
 import ./panels/request { Request }
@@ -18,6 +19,9 @@ import ./reunion { Reunion }
 import ./rules/link
 import ./rules/progress { Progress }
 import ./sound
+import ./workshop/bench
+import ./workshop/keys
+import ./workshop/workshop { Workshop }
 
 // Whatever handler is added later, only the function that needs a reunion can call `record`.
 claim never uses Progress.record except [game.record_score]
@@ -30,13 +34,9 @@ claim before game.remove(_) { dialog.confirm returned true }
 claim never uses link.encode except [link.write, link.open]
 
 view Page() {
-  <div class="page dark" on.keydown={commands.press(event)}>
+  <div class="page dark" on.keydown={if bench.is_open { keys.press(event) } else { commands.press(event) }}>
     <Header/>
-    <main>
-      <Stage/>
-      <Instruments/>
-    </main>
-    if game.is_won { <Reunion/> }
+    if bench.is_open { <Workshop/> } else { <Game/> }
     <MyPuzzles/>
     <Arrival/>
     <dialog.ConfirmDialog/>
@@ -51,6 +51,9 @@ view Header() {
     <h1>"Twins " <span>"Out of Step"</span></h1>
     <Picker/>
     <div class="places">
+      <button class="ghost" aria-current={if bench.is_open { "true" }} on.click={game.open_workshop()}>
+        <Icon name={icons.hammer}/>"Workshop"
+      </button>
       <button class="ghost" on.click={my_puzzles.show()}>
         <Icon name={icons.library}/>"My puzzles"
       </button>
@@ -72,40 +75,29 @@ view Header() {
   if @shows_help { <Help on.close={@shows_help = false}/> }
 }
 
-view Stage() {
-  <div class="column">
-    <hgroup>
-      <h2>{game.puzzle.title}</h2>
-      <p class="tally">
-        "Move {game.attempt.steps.size} · par {game.puzzle.par()}"
-        if game.fewest_moves(game.key) is some(best) { " · best {best}" }
-      </p>
-      <p class="story">{game.puzzle.story}</p>
-    </hgroup>
-    <div class="stage">
-      <div class="sky">
-        <Board
-          key={game.key}
-          journey={game.attempt}
-          selected={game.selected}
-          suggestion={hint.move}
-          on.pick={game.pick(value)}
-        />
-      </div>
-      <Controls/>
-    </div>
-  </div>
-}
+view Game() {
+  best = game.fewest_moves(game.key).map(count => " · best {count}") else ""
+  tally = "Move {game.attempt.steps.size} · par {game.puzzle.par()}{best}"
 
-view Instruments() {
-  <div class="column">
-    <Request world={game.attempt.world} selected={game.selected} on.select={game.select(value)}/>
-    <div class="records">
-      <Timetable world={game.attempt.world}/>
-      <section class="panel">
-        <h3>"Two lives"</h3>
-        <Chart journey={game.attempt}/>
-      </section>
-    </div>
-  </div>
+  <Layout title={game.puzzle.title} tally={tally} story={game.puzzle.story}>
+    view board() {
+      <Board
+        key={game.key}
+        journey={game.attempt}
+        selected={game.selected}
+        suggestion={hint.move}
+        on.pick={game.pick(value)}
+      />
+    }
+    view controls() { <Controls/> }
+    view lead() {
+      <Request world={game.attempt.world} selected={game.selected} on.select={game.select(value)}/>
+    }
+    <Timetable world={game.attempt.world}/>
+    <section class="panel">
+      <h3>"Two lives"</h3>
+      <Chart journey={game.attempt}/>
+    </section>
+  </Layout>
+  if game.is_won { <Reunion/> }
 }

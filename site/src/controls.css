@@ -2,7 +2,7 @@
 .complaint[role="status"] { color: var(--bad) }
 
 .buttons { display: flex; flex-wrap: wrap; justify-content: center; gap: 0.5rem }
-button { touch-action: manipulation }
+.buttons > :global(button) { touch-action: manipulation }
 .switch { border-color: var(--twin); color: var(--twin) }
 kbd { background: #ffffff14; border-color: transparent; color: var(--faint-ink) }
 
@@ -10,6 +10,6 @@ kbd { background: #ffffff14; border-color: transparent; color: var(--faint-ink) 
   /* There's room for two lines, so that the buttons don't move under a finger. */
   [role="status"] { min-height: 3em; font-size: 0.9rem; line-height: 1.5 }
   .buttons { flex-wrap: nowrap; gap: 0.3rem }
-  button { flex: 1; flex-direction: column; gap: 0.2rem; height: auto; padding: 0.5rem 0; font-size: 0.7rem }
+  .buttons > :global(button) { flex: 1; flex-direction: column; gap: 0.2rem; height: auto; padding: 0.5rem 0; font-size: 0.7rem }
   kbd { display: none }
 }

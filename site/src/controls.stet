@@ -5,10 +5,7 @@ import ./hint
 import ./words
 
 pub view Controls() {
-  <p role="status" class.complaint={game.complaint is not none}>
-    {game.complaint else hint.shown?.text() else words.news(game.attempt, game.selected)}
-  </p>
-  <div class="buttons">
+  <Bar news={hint.shown?.text() else words.news(game.attempt, game.selected)} complaint={game.complaint}>
     <Tool
       label="Switch twin"
       shortcut="X"
@@ -34,11 +31,16 @@ pub view Controls() {
     <Tool label="Hint" shortcut="H" aria-disabled={game.is_won} on.click={hint.ask()}>
       <Icon name={icons.lightbulb}/>
     </Tool>
-  </div>
+  </Bar>
+}
+
+pub view Bar(news: Str, complaint: Text?, children: view()) {
+  <p role="status" class.complaint={complaint is not none}>{complaint else news}</p>
+  <div class="buttons">children()</div>
 }
 
 // Callers set aria-disabled and not disabled, which would cost a button its focus and its keys.
-view Tool(label: Str, shortcut: Str, children: view(), ...button) {
+pub view Tool(label: Str, shortcut: Str, children: view(), ...button) {
   <button aria-label={label} aria-keyshortcuts={shortcut} ...>
     children()
     {label}

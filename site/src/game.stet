@@ -12,6 +12,7 @@ import ./rules/world { Who }
 import ./shelf
 import ./sound
 import ./words
+import ./workshop/bench
 
 live saved = storage.slot("twins-out-of-step", Progress())
 
@@ -80,12 +81,15 @@ pub fn fewest_moves(puzzle_key: Str) -> Int? { @saved.value.fewest_moves.get(puz
 task resume_last_visit { resume() }
 
 pub fn open(index: Int) {
-  if @source != :original(index) { switch_to(:original(index)) }
+  if bench.is_open or @source != :original(index) { switch_to(:original(index)) }
 }
 
 pub fn open_made(chosen: Made) { switch_to(:made(chosen)) }
 
+pub fn open_workshop() { bench.set_open(true) }
+
 fn switch_to(take chosen: Source) {
+  bench.set_open(false)
   @source = chosen
   resume()
 

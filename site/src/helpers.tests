@@ -1,3 +1,4 @@
+import json
 import test_tabs { BrowserTab, css, open_tab }
 import ./rules/draft { Draft }
 import ./rules/journey { Journey }
@@ -28,7 +29,28 @@ pub fn open_link(draft: Draft) -> BrowserTab {
 }
 
 pub fn everything_saved(tab: BrowserTab) -> List<Text?> {
-  ["", "-attempts", "-made"].map(slot => tab.stored(:local, "twins-out-of-step{slot}"))
+  ["", "-attempts", "-made", "-draft"].map(slot => tab.stored(:local, "twins-out-of-step{slot}"))
+}
+
+pub fn open_workshop() -> BrowserTab {
+  tab = open_muted(1)
+  tab.click("Workshop")
+  tab
+}
+
+pub fn new_draft(tab: BrowserTab, choice: Str) {
+  tab.click("New draft")
+  tab.click(choice)
+}
+
+// Uses a tool on some squares of the top row.
+pub fn place(tab: BrowserTab, tool: Str, xs: [Int]) {
+  tab.click(css(".palette [aria-label='{tool}']"))
+  for x in xs { tab.click(square(x, 0)) }
+}
+
+pub fn saved_draft(tab: BrowserTab) -> Draft {
+  json.decode<Draft>(tab.stored(:local, "twins-out-of-step-draft") else panic("there's no draft"))
 }
 
 // The numbers that are drawn on a row of squares, from left to right.

@@ -1,6 +1,7 @@
 // The row of puzzles. Any of them can be opened, so a hard one never blocks the rest.
 import ./game
 import ./rules/puzzles { Puzzle }
+import ./workshop/bench
 
 table Standing | label: Str {
   unsolved     | "not solved yet"
@@ -20,7 +21,7 @@ pub view Picker() {
       <button
         class="plain {standing.name}"
         aria-label="Puzzle {index + 1}"
-        aria-current={if game.source == :original(index) { "true" }}
+        aria-current={if game.source == :original(index) and not bench.is_open { "true" }}
         data-tip="{puzzle.title}: {standing.label}"
         on.click={game.open(index)}
       >

@@ -1,4 +1,7 @@
 // The sentences that describe a game.
+import ./rules/design { Design }
+import ./rules/gravity
+import ./rules/grid { Square }
 import ./rules/journey { Journey }
 import ./rules/moves { Refusal }
 import ./rules/world { Who, World }
@@ -65,4 +68,16 @@ pub fn score(move_count: Int, par: Int) -> Text {
   taken = move_count.with_noun("move", "moves")
   if move_count < par { return "★ {taken}, which beats par." }
   if move_count > par { "{taken}. It can be done in {par}." } else { "★ {taken}, which makes par." }
+}
+
+// A square of the draft, for someone who can't see it.
+pub fn square(design: Design, here: Square) -> Text {
+  rate = gravity.rate_among(design.stars, here)
+  var parts: List<Text> = [if design.decks.has(here) { "deck at rate {rate}" } else { "empty space" }]
+  for who in Who.all { if design.square_of(who) == here { parts.push(who.label) } }
+  for star in design.stars { if star.square == here { parts.push(star.kind.label) } }
+  if design.gates.any(it => it.square == here) { parts.push("gate") }
+  if design.shuttles.any(it => it.dock == here) { parts.push("shuttle's dock") }
+  if design.trees.any(it => it.square == here) { parts.push("tree") }
+  "Column {here.x + 1}, row {here.y + 1}: {parts.join(", ")}."
 }

@@ -1,4 +1,4 @@
-.board { display: block; width: 100%; height: 100%; overflow: visible; user-select: none; touch-action: manipulation }
+.board { display: block; width: 100%; height: 100%; margin-inline: auto; overflow: visible; user-select: none; touch-action: manipulation }
 .pieces { pointer-events: none }
 [data-square] { cursor: pointer }
 [data-square]:hover { filter: brightness(1.25) }
@@ -21,7 +21,7 @@
 .ripple { fill: #ffd94f12; stroke: #ffd94f90; stroke-width: 2 }
 
 /* Pieces stand clear of their squares' numbers, and a twin makes room for his brother. */
-.pieces :global(.star), .pieces :global(.gate), .pieces :global(.shuttle) { translate: 5px 7px; scale: 0.9 }
+.board :global(.star), .board :global(.gate), .board :global(.shuttle) { translate: 5px 7px; scale: 0.9 }
 .stance { transform: translate(6px, 5px) scale(0.95) }
 .sharing.castor { transform: translate(-19px, 15px) scale(0.74) }
 .sharing.pollux { transform: translate(21px, 15px) scale(0.74) }

@@ -1,8 +1,10 @@
 // The puzzle, seen from above.
-import ../rules/grid { Direction, Square }
+import ../rules/gravity { Star }
+import ../rules/grid { Decks, Direction, Square }
 import ../rules/journey { Journey }
+import ../rules/machines { Gate, Shuttle, Tree }
 import ../rules/moves { Move }
-import ../rules/world { Who, World }
+import ../rules/world { Twin, Who, World }
 import ./geometry { At, square_size }
 import ./machine_sprites { Countdown, GateSprite, Letter, ShuttleSprite, TreeSprite }
 import ./star { StarSprite }
@@ -14,16 +16,8 @@ const margin = 12
 pub view Board(journey: Journey, selected: Who, suggestion: Move?, on.pick: Square) {
   world = journey.world
   tracks = world.shuttles.flat_map(shuttle => shuttle.track())
-  corner = -square_size / 2 - margin
-  width = world.decks.width() * square_size + 2 * margin
-  height = world.decks.height() * square_size + 2 * margin
 
-  <svg
-    class="board"
-    viewBox="{corner} {corner} {width} {height}"
-    role="group"
-    aria-label="The board"
-  >
+  <Canvas decks={world.decks.value} role="group" aria-label="The board">
     // The squares aren't tab stops, since the game's keys do all that a click on one does.
     for square in world.decks.squares() + tracks key (square.x, square.y) {
       <At
@@ -36,13 +30,11 @@ pub view Board(journey: Journey, selected: Who, suggestion: Move?, on.pick: Squa
       </At>
     }
     <g class="pieces">
-      <Machines world={world}/>
-      for i, star in world.stars key i {
-        <At square={star.square} data-piece="star">
-          <StarSprite kind={star.kind} clock={star.clock}/>
-        </At>
+      <Machines gates={world.gates} shuttles={world.shuttles} trees={world.trees}/>
+      <Stars stars={world.stars}/>
+      for who in Who.all {
+        <PlacedTwin who={who} twin={world.twin(who)} is_sharing={world.are_together()}/>
       }
-      for who in Who.all { <PlacedTwin world={world} who={who}/> }
       if world.is_reunion() {
         <At square={world.castor.square}>
           for radius in [56, 72, 88] { <circle class="ripple" r={radius}/> }
@@ -53,50 +45,69 @@ pub view Board(journey: Journey, selected: Who, suggestion: Move?, on.pick: Squa
       if suggestion is some(move) {
         <At square={move.target(world)} data-piece="hint"><circle class="suggestion" r="40"/></At>
       }
-      <Badges world={world}/>
+      <Badges gates={world.gates} shuttles={world.shuttles} trees={world.trees}/>
       if not journey.steps.is_empty() { <Gains key={journey.steps.size} journey={journey}/> }
     </g>
+  </Canvas>
+}
+
+// A small board stops growing when its squares are half as large again as they're drawn.
+pub view Canvas(decks: Decks, children: view(), ...svg) {
+  corner = -square_size / 2 - margin
+  width = decks.width() * square_size + 2 * margin
+  height = decks.height() * square_size + 2 * margin
+
+  <svg class="board" viewBox="{corner} {corner} {width} {height}" style.max-width="{width * 3 / 2}px" ...>
+    children()
   </svg>
 }
 
-view Machines(world: World) {
-  for i, gate in world.gates key i {
+pub view Stars(stars: [Star]) {
+  for i, star in stars key i {
+    <At square={star.square} data-piece="star">
+      <StarSprite kind={star.kind} clock={star.clock}/>
+    </At>
+  }
+}
+
+pub view Machines(gates: [Gate], shuttles: [Shuttle], trees: [Tree]) {
+  for i, gate in gates key i {
     <At square={gate.square} data-piece="gate"><GateSprite gate={gate}/></At>
   }
-  for i, shuttle in world.shuttles key i {
+  for i, shuttle in shuttles key i {
     <At square={shuttle.square()} data-piece="shuttle"><ShuttleSprite shuttle={shuttle}/></At>
   }
-  for i, tree in world.trees key i {
+  for i, tree in trees key i {
     <At square={tree.square} data-piece="tree"><TreeSprite tree={tree}/></At>
   }
 }
 
 // Countdowns and letters are drawn apart from their machines, so that a twin never hides one.
-view Badges(world: World) {
-  for i, gate in world.gates key i {
+pub view Badges(gates: [Gate], shuttles: [Shuttle], trees: [Tree]) {
+  for i, gate in gates key i {
     <At square={gate.square}>
       <Countdown ticks={gate.ticks_to_change()}/>
-      <Letter index={i} count={world.gates.size}/>
+      <Letter index={i} count={gates.size}/>
     </At>
   }
-  for i, shuttle in world.shuttles key i {
+  for i, shuttle in shuttles key i {
     <At square={shuttle.square()}>
       <Countdown ticks={shuttle.ticks_to_advance()}/>
-      <Letter index={i} count={world.shuttles.size}/>
+      <Letter index={i} count={shuttles.size}/>
     </At>
   }
-  for i, tree in world.trees key i {
+  for i, tree in trees key i {
     <At square={tree.square}>
       if not tree.is_ripe() { <Countdown ticks={tree.ticks_to_ripen()}/> }
-      <Letter index={i} count={world.trees.size}/>
+      <Letter index={i} count={trees.size}/>
     </At>
   }
 }
 
-view PlacedTwin(world: World, who: Who) {
-  <At square={world.twin(who).square} data-piece={who.name}>
-    <g class="stance {who.name}" class.sharing={world.are_together()}>
-      <TwinSprite who={who} twin={world.twin(who)}/>
+pub view PlacedTwin(who: Who, twin: Twin, is_sharing: Bool) {
+  <At square={twin.square} data-piece={who.name}>
+    <g class="stance {who.name}" class.sharing={is_sharing}>
+      <TwinSprite who={who} twin={twin}/>
     </g>
   </At>
 }

@@ -1,0 +1,95 @@
+// The draft that's being built, and everything that its maker can do to it.
+import json
+import storage
+import extra/undo
+import ../rules/design { most_machines, most_stars }
+import ../rules/draft { Draft }
+import ../rules/edits { Edit, Tool }
+import ../rules/grid { Direction, Square }
+
+live saved = storage.slot(
+  "twins-out-of-step-draft",
+  Draft.blank(),
+  from_text: read_saved,
+  on.outside_change: @history.clear(),
+)
+
+// Each tab remembers for itself whether it's in the workshop.
+live presence = storage.slot("twins-out-of-step-workshop", false, area: :session)
+
+pub live is_open = @presence.value
+pub live current = @saved.value
+
+var history = undo.History<Draft>.new(max_steps: Size.largest())
+pub live can_undo = @history.can_undo()
+pub live can_redo = @history.can_redo()
+
+pub var tool = Tool.deck
+
+// The keyboard's square. It stays on the board if that shrinks.
+var aim = Square(0, 0)
+
+pub live cursor = Square(
+  min(@aim.x, @current.design.decks.width() - 1),
+  min(@aim.y, @current.design.decks.height() - 1),
+)
+
+// Why the last thing that the maker tried didn't work.
+pub var complaint: Text? = none
+
+fn read_saved(text: Str) -> Draft? {
+  found = try json.try_decode<Draft>(text)
+  if found.is_within_limits() { found } else { none }
+}
+
+pub fn set_open(is_wanted: Bool) {
+  if is_wanted != @is_open { @presence.set(is_wanted) }
+}
+
+pub fn choose(chosen: Tool) {
+  @tool = chosen
+  @complaint = none
+}
+
+pub fn move_cursor(direction: Direction) {
+  next = @cursor.toward(direction)
+  if @current.design.is_on_board(next) { @aim = next }
+}
+
+pub fn use_tool(square: Square) {
+  @aim = square
+  apply(:use(@tool, square))
+}
+
+pub fn apply(change: Edit) {
+  var next = copy @current
+  if next.apply(change) {
+    replace_with(next)
+  } else {
+    @complaint = "There's only room for {most_stars} stars and {most_machines} machines."
+  }
+}
+
+pub fn replace_with(next: Draft) {
+  @complaint = none
+  if next == @current { return }
+  @history.record(@current)
+  @saved.set(next)
+}
+
+pub fn undo_edit() {
+  var next = copy @current
+  if @history.undo(edit next) { restore(next) }
+}
+
+pub fn redo_edit() {
+  var next = copy @current
+  if @history.redo(edit next) { restore(next) }
+}
+
+// Undoing a new title mustn't lose a solution that was found since.
+fn restore(take next: Draft) {
+  next.offer(@current.design, @current.solution)
+  @complaint = none
+  @saved.set(next)
+}

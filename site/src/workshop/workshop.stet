@@ -1,0 +1,81 @@
+// Where a player builds a puzzle.
+import icons { Icon }
+import widgets/menus
+import ../controls { Bar, Tool }
+import ../layout { Layout }
+import ../rules/design { Design }
+import ../rules/draft { Draft }
+import ../rules/edits
+import ../rules/puzzles
+import ../rules/soundness
+import ../shelf
+import ../words
+import ./bench
+import ./palette { Palette }
+import ./plan { Plan }
+
+table advice(tool: edits.Tool) -> Str {
+  :deck    => "Pick a square to lay deck, or drag to lay a room."
+  :space   => "Pick a square to take its deck away, or drag across several."
+  :remove  => "Pick a square to remove what stands on it."
+  :shuttle => "Pick a square of empty space for the shuttle's dock."
+  else     => "Pick a square of deck."
+}
+
+pub view Workshop() {
+  <Layout title={bench.current.title} tally="Workshop">
+    view board() { <Plan/> }
+    view controls() {
+      <Palette/>
+      <Bar news={advice(bench.tool)} complaint={bench.complaint}>
+        <Tool
+          label="Undo"
+          shortcut="Z"
+          aria-disabled={not bench.can_undo}
+          on.click={bench.undo_edit()}
+        >
+          <Icon name={icons.undo_2}/>
+        </Tool>
+        <Tool
+          label="Redo"
+          shortcut="Y"
+          aria-disabled={not bench.can_redo}
+          on.click={bench.redo_edit()}
+        >
+          <Icon name={icons.redo_2}/>
+        </Tool>
+        <NewDraft/>
+      </Bar>
+      <p class="sr-only" aria-live="polite">{words.square(bench.current.design, bench.cursor)}</p>
+    }
+    view lead() {}
+    <Verdict/>
+  </Layout>
+}
+
+view NewDraft() {
+  copies = puzzles.all.map(it => Draft { title: it.title, design: Design.copy_of(it.start) })
+    + shelf.listed.map(it => Draft { ..it.draft, solution: [] })
+
+  <menus.Menu>
+    view label() { <Icon name={icons.file_plus}/>"New draft" }
+    <menus.MenuItem on.click={bench.replace_with(Draft.blank())}>"Blank"</menus.MenuItem>
+    for i, copied in copies key i {
+      <menus.MenuItem on.click={bench.replace_with(copied)}>
+        "Copy of {copied.title}"
+      </menus.MenuItem>
+    }
+  </menus.Menu>
+}
+
+view Verdict() {
+  faults = soundness.faults(bench.current.design)
+
+  <section class="panel">
+    <h3>"Your draft"</h3>
+    <div class="verdict" aria-live="polite">
+      for fault in faults { <p class="wrong">{fault.sentence}</p> }
+      if faults.is_empty() { <p>"It's sound."</p> }
+    </div>
+  </section>
+}

@@ -1,0 +1,87 @@
+import test_tabs { css, open_tab }
+import ../helpers { new_draft, news, open_link, open_workshop, place, saved_draft, square, text_of }
+import ../rules/examples { corridor }
+import ../rules/grid { Square }
+
+with test_tabs
+
+test "rates and faults show while the maker builds" {
+  tab = open_workshop()
+  expect text_of(tab, ".verdict p") == "Castor isn't on the board. | Pollux isn't on the board."
+  place(tab, "Deck", [0, 1, 2, 3])
+  place(tab, "Castor", [0])
+  place(tab, "Pollux", [1])
+  place(tab, "Yellow dwarf", [4])
+  expect text_of(tab, ".verdict") == "Twins, stars, gates and trees need deck under them."
+  expect tab.attribute(css("[data-fault]"), "data-fault") == "4,0"
+  place(tab, "Deck", [4])
+  expect text_of(tab, ".board .rate") == "4 | 4 | 3 | 2 | 1"
+  expect tab.has_text(css(".verdict"), "It's sound.") and tab.count(css("[data-fault]")) == 0
+}
+
+test "the keyboard builds, and moves no twin in the game" {
+  tab = open_workshop()
+  for key in "left right enter down space c enter right 2 enter z y".words() { tab.press(key) }
+  expect saved_draft(tab).design.decks.squares() == [Square(1, 0), Square(1, 1)]
+  expect text_of(tab, "main .sr-only") == "Column 3, row 2: empty space, Red giant."
+  tab.press("left")
+  expect text_of(tab, "main .sr-only") == "Column 2, row 2: deck at rate 1, Castor."
+  tab.click("Puzzle 1")
+  expect text_of(tab, ".tally") == "Move 0 · par 4"
+}
+
+test "a drag by mouse or finger lays a room, as one edit" {
+  tab = open_workshop()
+  if each(true, false) {
+    tab.drag(square(3, 2), square(1, 1))
+  } else {
+    tab.finger_down(css("#plan"), 300.0, 200.0)
+    tab.finger_move(css("#plan"), 100.0, 100.0)
+    tab.finger_up()
+  }
+
+  expect saved_draft(tab).design.decks.squares()
+    == [1, 2].flat_map(y => [1, 2, 3].map(x => Square(x, y)))
+
+  tab.tap("Tree")
+  tab.tap(square(2, 1))
+  expect tab.count(css(".board .tree")) == 1
+  for _ in 0..2 { tab.click("Undo") }
+  expect saved_draft(tab) == Draft.blank() and tab.is_disabled("Undo")
+}
+
+test "a seventh star is refused in a sentence" {
+  tab = open_workshop()
+  place(tab, "Red giant", [0, 1, 2, 3, 4, 5, 6])
+  expect news(tab) == "There's only room for 6 stars and 6 machines."
+  expect tab.count(css(".board .star")) == 6
+}
+
+test "a made puzzle is copied without its solution, and replacing the draft can be undone" {
+  tab = open_link(corridor())
+  tab.click("Workshop")
+  new_draft(tab, "Copy of Corridor")
+  new_draft(tab, "Blank")
+  expect tab.count(css(".board .tile")) == 0
+  tab.click("Undo")
+  tab.reload()
+  expect saved_draft(tab) == corridor("")
+    and text_of(tab, "main h2, .tally") == "Corridor | Workshop"
+}
+
+test "two tabs share the draft, and neither undoes the other's work" {
+  first = open_workshop()
+  place(first, "Deck", [0])
+  second = open_tab("/")
+  second.click("Workshop")
+  place(second, "Deck", [1])
+  expect first.count(css(".board .tile")) == 2 and first.is_disabled("Undo")
+}
+
+test "a saved draft that makes no sense gives way to a blank one" {
+  tab = open_workshop()
+  no_board = `{"title":"Void","design":{"decks":{"rows":[]}}}`
+  tab.store(:local, "twins-out-of-step-draft", each("nonsense", no_board))
+  tab.reload()
+  expect text_of(tab, "main h2") == "Untitled"
+}
