@@ -14,7 +14,7 @@ pub const most_machines = 6
 pub table Setting | least: Int | most: Int {
   columns         | 1          | 10
   rows            | 1          | 8
-  gap             | 0          | 99
+  gap             | -99        | 99
   clock           | 0          | 99
   gate_time       | 1          | 24
   reach           | 1          | 9
@@ -36,6 +36,7 @@ pub data Design {
   shuttles: List<Shuttle> = [],
   trees: List<Tree> = [],
 }
+
 pub Design is Bytes, Json
 
 pub fn Design.blank() -> Design {
@@ -89,7 +90,7 @@ pub fn Design.is_on_board(self, square: Square) -> Bool {
 pub fn Design.is_within_limits(self) -> Bool {
   Setting.rows.allows(@decks.rows.size)
     and @decks.rows.all(row => Setting.columns.allows(row.size) and row.size == @decks.rows[0].size)
-    and -Setting.gap.most <= @gap <= Setting.gap.most
+    and Setting.gap.allows(@gap)
     and Setting.clock.allows(@ages.castor)
     and Setting.clock.allows(@ages.pollux)
     and (@castor.map(it => @is_on_board(it)) else true)

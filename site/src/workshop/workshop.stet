@@ -13,6 +13,7 @@ import ../words
 import ./bench
 import ./palette { Palette }
 import ./plan { Plan }
+import ./settings { Settings }
 
 table advice(tool: edits.Tool) -> Str {
   :deck    => "Pick a square to lay deck, or drag to lay a room."
@@ -50,6 +51,7 @@ pub view Workshop() {
     }
     view lead() {}
     <Verdict/>
+    <Settings/>
   </Layout>
 }
 
