@@ -21,6 +21,7 @@ import ./rules/progress { Progress }
 import ./sound
 import ./workshop/bench
 import ./workshop/keys
+import ./workshop/verdict { Verdict }
 import ./workshop/workshop { Workshop }
 
 // Whatever handler is added later, only the function that needs a reunion can call `record`.
@@ -34,9 +35,11 @@ claim before game.remove(_) { dialog.confirm returned true }
 claim never uses link.encode except [link.write, link.open]
 
 view Page() {
-  <div class="page dark" on.keydown={if bench.is_open { keys.press(event) } else { commands.press(event) }}>
+  live is_building = bench.is_open and not game.is_trial
+
+  <div class="page dark" on.keydown={if @is_building { keys.press(event) } else { commands.press(event) }}>
     <Header/>
-    if bench.is_open { <Workshop/> } else { <Game/> }
+    if @is_building { <Workshop/> } else { <Game/> }
     <MyPuzzles/>
     <Arrival/>
     <dialog.ConfirmDialog/>
@@ -75,11 +78,14 @@ view Header() {
   if @shows_help { <Help on.close={@shows_help = false}/> }
 }
 
-view Game() {
-  best = game.fewest_moves(game.key).map(count => " · best {count}") else ""
-  tally = "Move {game.attempt.steps.size} · par {game.puzzle.par()}{best}"
+fn tally() -> Text {
+  move = "Move {game.attempt.steps.size}"
+  best = game.fewest_moves(game.key else return move).map(count => " · best {count}") else ""
+  "{move} · par {game.puzzle.par()}{best}"
+}
 
-  <Layout title={game.puzzle.title} tally={tally} story={game.puzzle.story}>
+view Game() {
+  <Layout title={game.puzzle.title} tally={tally()} story={game.puzzle.story}>
     view board() {
       <Board
         key={game.key}
@@ -93,6 +99,7 @@ view Game() {
     view lead() {
       <Request world={game.attempt.world} selected={game.selected} on.select={game.select(value)}/>
     }
+    if game.is_trial { <Verdict/> }
     <Timetable world={game.attempt.world}/>
     <section class="panel">
       <h3>"Two lives"</h3>

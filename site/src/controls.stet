@@ -28,9 +28,11 @@ pub view Controls() {
     >
       <Icon name={icons.rotate_ccw}/>
     </Tool>
-    <Tool label="Hint" shortcut="H" aria-disabled={game.is_won} on.click={hint.ask()}>
-      <Icon name={icons.lightbulb}/>
-    </Tool>
+    if not game.is_trial {
+      <Tool label="Hint" shortcut="H" aria-disabled={game.is_won} on.click={hint.ask()}>
+        <Icon name={icons.lightbulb}/>
+      </Tool>
+    }
   </Bar>
 }
 

@@ -2,17 +2,21 @@
 import storage
 import extra/undo
 import ./rules/collection
+import ./rules/design { Design }
 import ./rules/grid { Direction, Square }
 import ./rules/journey { Journey }
 import ./rules/made { Made }
 import ./rules/moves { Move }
 import ./rules/progress { Progress }
 import ./rules/puzzles { Puzzle }
-import ./rules/world { Who }
+import ./rules/world { Who, World }
 import ./shelf
 import ./sound
 import ./words
 import ./workshop/bench
+
+const trial_story = "This is a trial of your draft, with no hints or scores."
+const made_story = "This one came from a workshop. Its par is its maker's best, so you may be able to beat it."
 
 live saved = storage.slot("twins-out-of-step", Progress())
 
@@ -21,11 +25,11 @@ live saved = storage.slot("twins-out-of-step", Progress())
 live saved_routes = storage.slot(
   "twins-out-of-step-attempts",
   Map<Text, List<Move>>(),
-  on.outside_change: if saved_route() != unfinished_route() { resume() },
+  on.outside_change: if not @is_trial and saved_route() != unfinished_route() { resume() },
 )
 
-// An original is one of the twelve.
-pub type Source = original(Int) | made(Made)
+// An original is one of the twelve, and a trial is the maker's play of his draft.
+pub type Source = original(Int) | made(Made) | trial(World)
 
 pub var source = source_for(@saved.value.last_opened)
 
@@ -33,12 +37,16 @@ pub var source = source_for(@saved.value.last_opened)
 pub live puzzle: Puzzle = match @source {
   :original(index) => puzzles.all[index]
   :made(opened) => as_puzzle(shelf.find(opened.draft.design) else opened)
+  :trial(start) => Puzzle { title: bench.current.title, story: trial_story, start, solution: [] }
 }
 
-// What the open puzzle's score and attempt are saved under.
-pub live key: Text = match @source {
+pub live is_trial = @source is :trial(_)
+
+// What the open puzzle's score and attempt are saved under. A trial has neither.
+pub live key: Text? = match @source {
   :original(index) => puzzles.all[index].title
   :made(opened) => collection.key(opened.draft.design)
+  :trial(_) => none
 }
 
 pub var attempt = Journey(@puzzle.start)
@@ -67,7 +75,7 @@ fn source_for(wanted: Str) -> Source {
 
 fn as_puzzle(opened: Made) -> Puzzle {
   story = "This one came from a workshop. Its par is its maker's best, so you may be able to beat it."
-  Puzzle { title: opened.draft.title, story, start: opened.start, solution: opened.draft.solution }
+  Puzzle { title: opened.draft.title, story: made_story, start: opened.start, solution: opened.draft.solution }
 }
 
 // The search goes on from this puzzle, and then comes round to any that were skipped.
@@ -86,14 +94,31 @@ pub fn open(index: Int) {
 
 pub fn open_made(chosen: Made) { switch_to(:made(chosen)) }
 
-pub fn open_workshop() { bench.set_open(true) }
+pub fn open_workshop() {
+  bench.set_open(true)
+  @source = source_for(@saved.value.last_opened)
+  resume()
+}
+
+pub fn try_draft() {
+  if not bench.faults.is_empty() { return }
+  @source = :trial(bench.current.design.start() else panic("a sound design has both twins"))
+  resume()
+}
+
+// Another tab may edit the draft during a trial.
+task leave_outdated_trial {
+  run while @source is :trial(start) and bench.current.design.start() != start
+
+  open_workshop()
+}
 
 fn switch_to(take chosen: Source) {
   bench.set_open(false)
   @source = chosen
   resume()
 
-  opened = copy @key
+  opened = copy @key else return
   @saved.change(it => it.last_opened = copy opened)
 }
 
@@ -106,12 +131,12 @@ pub fn remove(unwanted: Made) {
 
 // It may have been removed in another tab.
 task leave_removed_puzzle {
-  run while @source is :made(opened) and shelf.find(opened.draft.design) is none
+  run while not bench.is_open and @source is :made(opened) and shelf.find(opened.draft.design) is none
 
   open(0)
 }
 
-fn saved_route() -> List<Move> { @saved_routes.value.get(@key) else [] }
+fn saved_route() -> List<Move> { @saved_routes.value.get(@key else return []) else [] }
 
 // After a reunion there's nothing to come back to, so the puzzle starts afresh next time.
 fn unfinished_route() -> List<Move> {
@@ -129,22 +154,23 @@ fn resume() {
     @history.record(replace(edit @attempt, next))
   }
 
-  select(@attempt.steps.last()?.move.who else @puzzle.solution[0].who)
+  select(@attempt.steps.last()?.move.who else @puzzle.solution.first()?.who else :castor)
   begin_turn()
 }
 
 // This follows each change that the player makes to the attempt.
 fn end_turn() {
-  (played, route) = (copy @key, unfinished_route())
-  @saved_routes.change(it => it[played] = copy route)
+  route = unfinished_route()
+  if copy @key is some(played) { @saved_routes.change(it => it[played] = copy route) }
   begin_turn()
 }
 
 fn record_score() {
-  // Only a reunion earns a score.
+  // Only a reunion earns a score, or in a trial the right to share.
   proved require @attempt.world.is_reunion()
 
-  (solved, move_count) = (copy @key, @attempt.steps.size)
+  solved = copy @key else return bench.offer(Design.copy_of(@puzzle.start), @attempt.route())
+  move_count = @attempt.steps.size
   @saved.change(it => it.record(solved, move_count))
 }
 

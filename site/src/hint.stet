@@ -35,9 +35,9 @@ fn shared_length(a: [Move], b: [Move]) -> Int {
 }
 
 // Of the known routes to a reunion, returns the one that these moves kept to for longest.
-fn closest_route(played: [Move]) -> Route {
+fn closest_route(key: Str, played: [Move]) -> Route {
   solution = Route { moves: game.puzzle.solution }
-  found = @found_routes.get(game.key) else return solution
+  found = @found_routes.get(key) else return solution
   is_closer = shared_length(found.moves, played) > shared_length(solution.moves, played)
   if is_closer { found } else { solution }
 }
@@ -57,8 +57,11 @@ pub action ask() {
   restart if running
 
   if game.is_won { return }
+
+  // A trial has no key, and no hints.
+  key = copy game.key else return
   played = game.attempt.route()
-  route = closest_route(played)
+  route = closest_route(key, played)
   followed = shared_length(route.moves, played)
   is_on_route = followed == played.size
   if is_on_route and followed >= route.strayed {
@@ -76,7 +79,7 @@ pub action ask() {
 
     // A route is only left for a shorter one, so each hint comes nearer to the end.
     if is_on_route and route.moves.size <= played.size + rest.size { break }
-    @found_routes[game.key] = Route { moves: played + rest, strayed: played.size }
+    @found_routes[key] = Route { moves: played + rest, strayed: played.size }
     suggest(rest[0])
     return
   }

@@ -7,6 +7,13 @@ import ./panels/chart { Chart }
 import ./rules/puzzles
 import ./rules/world { Who }
 import ./words
+import ./workshop/verdict { ShareButton }
+
+fn score() -> Text {
+  move_count = game.attempt.steps.size
+  if game.is_trial { return "{move_count.with_noun("move", "moves")}. {verdict.standing()}" }
+  words.score(move_count, game.puzzle.par())
+}
 
 // This is drawn for as long as the twins are reunited.
 pub view Reunion() {
@@ -30,7 +37,7 @@ pub view Reunion() {
     <p class="ages">
       "Castor is {words.ticks(world.castor.clock)} old, and Pollux is {world.pollux.clock}."
     </p>
-    <p class="score">{words.score(game.attempt.steps.size, game.puzzle.par())}</p>
+    <p class="score">{score()}</p>
     <Chart journey={game.attempt}/>
     if game.source is :original(solved) and game.next_unsolved(solved) is none {
       <p class="score">"You've solved all {puzzles.all.size} puzzles."</p>
@@ -40,6 +47,10 @@ pub view Reunion() {
       <button on.click={game.start_over()}>"Play again"</button>
       if game.source is :original(solved) and game.next_unsolved(solved) is some(index) {
         <button class="primary" autofocus on.click={game.open(index)}>"Next puzzle"</button>
+      }
+      if game.is_trial {
+        <button on.click={game.open_workshop()}>"Keep building"</button>
+        <ShareButton/>
       }
       if game.source is :made(_) {
         <button

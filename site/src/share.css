@@ -1,4 +1,4 @@
-.share { width: min(32rem, 100vw - 1.5rem) }
+.share { width: min(32rem, 100vw - 1.5rem); text-align: start }
 h2 { margin: 0; font: 1.75rem var(--font-heading); overflow-wrap: anywhere }
 p { margin: 0.5rem 0; color: var(--faint-ink) }
 input { width: 100%; font-family: monospace; text-overflow: ellipsis }

@@ -2,10 +2,13 @@
 import json
 import storage
 import extra/undo
-import ../rules/design { most_machines, most_stars }
+import ../rules/design { Design, most_machines, most_stars }
 import ../rules/draft { Draft }
 import ../rules/edits { Edit, Tool }
 import ../rules/grid { Direction, Square }
+import ../rules/made { Made }
+import ../rules/moves { Move }
+import ../rules/soundness
 
 live saved = storage.slot(
   "twins-out-of-step-draft",
@@ -19,6 +22,8 @@ live presence = storage.slot("twins-out-of-step-workshop", false, area: :session
 
 pub live is_open = @presence.value
 pub live current = @saved.value
+pub live faults = soundness.faults(@current.design)
+pub live shareable: Made? = some(Made.check(@current)) catch _ { none }
 
 var history = undo.History<Draft>.new(max_steps: Size.largest())
 pub live can_undo = @history.can_undo()
@@ -76,6 +81,9 @@ pub fn replace_with(next: Draft) {
   @history.record(@current)
   @saved.set(next)
 }
+
+// Finding a solution isn't an edit, so there's nothing to undo.
+pub fn offer(solved: Design, route: [Move]) { @saved.change(it => it.offer(solved, route)) }
 
 pub fn undo_edit() {
   var next = copy @current

@@ -7,13 +7,13 @@ import ../rules/design { Design }
 import ../rules/draft { Draft }
 import ../rules/edits
 import ../rules/puzzles
-import ../rules/soundness
 import ../shelf
 import ../words
 import ./bench
 import ./palette { Palette }
 import ./plan { Plan }
 import ./settings { Settings }
+import ./verdict { Verdict }
 
 table advice(tool: edits.Tool) -> Str {
   :deck    => "Pick a square to lay deck, or drag to lay a room."
@@ -68,16 +68,4 @@ view NewDraft() {
       </menus.MenuItem>
     }
   </menus.Menu>
-}
-
-view Verdict() {
-  faults = soundness.faults(bench.current.design)
-
-  <section class="panel">
-    <h3>"Your draft"</h3>
-    <div class="verdict" aria-live="polite">
-      for fault in faults { <p class="wrong">{fault.sentence}</p> }
-      if faults.is_empty() { <p>"It's sound."</p> }
-    </div>
-  </section>
 }

@@ -16,7 +16,7 @@ test "rates and faults show while the maker builds" {
   expect tab.attribute(css("[data-fault]"), "data-fault") == "4,0"
   place(tab, "Deck", [4])
   expect text_of(tab, ".board .rate") == "4 | 4 | 3 | 2 | 1"
-  expect tab.has_text(css(".verdict"), "It's sound.") and tab.count(css("[data-fault]")) == 0
+  expect tab.is_enabled("Try it") and tab.count(css("[data-fault]")) == 0
 }
 
 test "the keyboard builds, and moves no twin in the game" {

@@ -1,0 +1,182 @@
+import json
+import test_tabs { BrowserTab, css, open_tab, wait }
+import ../helpers {
+  build_clockwork, everything_saved, new_draft, news, open_muted, open_workshop, place, play,
+  play_clockwork, play_moves, set, text_of,
+}
+import ../rules/design { Design }
+import ../rules/draft { Draft }
+import ../rules/examples { corridor, largest }
+import ../rules/link
+import ../rules/puzzles
+import ../rules/sketch { sketch }
+
+with test_tabs
+
+fn build_corridor() -> BrowserTab {
+  tab = open_workshop()
+  for (target, text) in [
+    ("Title", "Corridor"), ("Columns", "5"), ("Rows", "1"), ("Castor older by", "1"),
+  ] {
+    set(tab, target, text)
+  }
+
+  place(tab, "Deck", [0, 1, 2, 3, 4])
+  for (tool, x) in [("Castor", 0), ("Pollux", 0), ("Yellow dwarf", 4)] { place(tab, tool, [x]) }
+  tab
+}
+
+fn open_with(saved: Draft) -> BrowserTab {
+  tab = open_workshop()
+  tab.store(:local, "twins-out-of-step-draft", json.encode(saved))
+  tab
+}
+
+fn try_out(tab: BrowserTab, letters: Str) {
+  tab.click("Try it")
+  play(tab, letters)
+  tab.click("Workshop")
+}
+
+fn shared_code(tab: BrowserTab) -> Text {
+  tab.click("Share")
+  address = tab.value("Link")
+  tab.click("Done")
+  address.cut('#').1 else panic("the link has no code")
+}
+
+fn shared(tab: BrowserTab) -> Draft { link.open(shared_code(tab)).draft }
+
+test "a draft is shared once it's solved, and an edit withdraws that until it's undone" {
+  set_time_limit(120s)
+  tab = build_corridor()
+  expect text_of(tab, ".board .rate") == "4 | 4 | 3 | 2 | 1" and tab.is_disabled("Share")
+  tab.click("Try it")
+  play(tab, "rlrrll")
+  wait(1s)
+  expect text_of(tab, ".ages") == "Castor is 24 ticks old, and Pollux is 23."
+  expect text_of(tab, ".score") == "6 moves. It can be shared, with par 6."
+  tab.click(css("dialog button", text: "Keep building"))
+  set(tab, "Castor older by", "2")
+  expect tab.is_disabled("Share")
+  tab.click("Undo")
+  tab.reload()
+  expect shared(tab) == corridor()
+  set(tab, "Title", "Hall")
+  expect shared(tab) == corridor(title: "Hall")
+  try_out(tab, "rrll")
+  try_out(tab, "rlrrll")
+  expect shared(tab) == corridor("rrll", title: "Hall")
+
+  // The shorter solution came after the new title, and outlasts it.
+  tab.click("Undo")
+  expect shared(tab) == corridor("rrll")
+}
+
+test "a trial has no hints, and touches no score or attempt" {
+  tab = open_muted(1)
+  play(tab, "u")
+  before = everything_saved(tab)
+  tab.click("Workshop")
+  new_draft(tab, "Copy of The Twin Paradox")
+  tab.click("Try it")
+  tab.press("h")
+  wait(1s)
+  expect not tab.is_visible("Hint") and news(tab).starts_with("Move Castor")
+  play(tab, "rr")
+
+  // Nor does a move in another tab disturb it.
+  other = open_tab("/")
+  play(other, "d")
+  other.press("z")
+  play(tab, "ll")
+  expect text_of(tab, ".tally") == "Move 4" and everything_saved(tab)[..3] == before[..3]
+  tab.click("Puzzle 1")
+  expect text_of(tab, ".tally") == "Move 1 · par 4"
+}
+
+test "a trial ends if another tab changes the draft" {
+  tab = open_with(corridor(""))
+  tab.click("Try it")
+  tab.store(:local, "twins-out-of-step-draft", json.encode(corridor("", gap: 2)))
+  expect text_of(tab, ".tally") == "Workshop"
+}
+
+test "a saved solution that doesn't work can't be shared" {
+  expect open_with(corridor("rrll", gap: 2)).is_disabled("Share")
+}
+
+test "a copy that keeps an original's title has a score of its own" {
+  tab = open_muted(1)
+  play(tab, "rrll")
+  tab.click("Workshop")
+  new_draft(tab, "Copy of The Twin Paradox")
+  set(tab, "Castor older by", "1")
+  try_out(tab, "rl")
+  tab.visit("/#{shared_code(tab)}")
+  play(tab, "rl")
+  expect text_of(tab, ".tally, .age") == "Move 2 · par 2 · best 2 | 8 | 7"
+  tab.reload()
+  expect text_of(tab, "main h2, .tally") == "The Twin Paradox | Move 0 · par 2 · best 2"
+  tab.click("Puzzle 1")
+  expect text_of(tab, ".tally") == "Move 0 · par 4 · best 4"
+}
+
+test "machines play alike in the trial and from the link" {
+  set_time_limit(120s)
+  tab = build_clockwork()
+  tab.click("Try it")
+  play_clockwork(tab)
+  tab.click("Workshop")
+  play_clockwork(open_tab("/#{shared_code(tab)}", browser: "friend"))
+}
+
+test "an unsound draft can't be tried" {
+  tab = open_with(examples.clockwork())
+  set(tab, "Reach", "2")
+  tab.press_in("Try it", "enter")
+  expect tab.is_disabled("Try it")
+  tab.click("Undo")
+  place(tab, "Pollux", [0])
+  expect tab.is_enabled("Try it")
+  set(tab, "Castor older by", "5")
+  expect tab.is_disabled("Try it") and tab.has_text(css(".verdict"), "start at a reunion")
+}
+
+test "each of the twelve can be copied, solved and shared" {
+  set_time_limit(5m)
+  puzzle = puzzles.all[each(0..puzzles.all.size)]
+  tab = open_workshop()
+  new_draft(tab, "Copy of {puzzle.title}")
+  expect tab.is_disabled("Share")
+  tab.click("Try it")
+  play_moves(tab, puzzle.solution)
+  tab.click("Workshop")
+  expect link.open(shared_code(tab)).start == puzzle.start
+}
+
+test "a reunion at move 201 is one too late to share" {
+  set_time_limit(120s)
+  tab = open_with(Draft { ..corridor(""), design: Design.copy_of(sketch("CP.")) })
+  tab.click("Try it")
+  play(tab, "{"rl".repeat(100)}l")
+  wait(1s)
+  expect text_of(tab, ".score") == "201 moves. Solve it within 200 moves to share it."
+}
+
+test "the largest draft makes a link, and its workshop, game and list fit a small phone" {
+  set_time_limit(5m)
+  maker = open_with(largest())
+  maker.resize(340, 700)
+  expect not maker.overflows_horizontally(css("html, .panel"))
+  friend = open_tab("/#{shared_code(maker)}", browser: "friend")
+  friend.resize(340, 700)
+  friend.click("Sound")
+  play_moves(friend, largest().solution)
+  expect text_of(friend, ".tally") == "Move 200 · par 200 · best 200"
+  expect not friend.overflows_horizontally(css("html, .panel"))
+  wait(1s)
+  friend.click(css("dialog button", text: "My puzzles"))
+  friend.click("Share")
+  expect not friend.overflows_horizontally(css("dialog"))
+}
