@@ -5,6 +5,7 @@ import ./board/machine_sprites { Countdown, GateSprite, ShuttleSprite, TreeSprit
 import ./board/star { StarSprite }
 import ./board/tile { Tile }
 import ./commands
+import ./rules/draft
 import ./rules/gravity { StarKind }
 import ./rules/grid { Square }
 import ./rules/machines { Gate, Shuttle, Tree }
@@ -26,7 +27,33 @@ pub view Help(on.close) {
       <Machines/>
     </div>
     <shortcuts.Sheet class="keys" commands={commands.all}/>
+    <Making/>
   </dialog.Dialog>
+}
+
+view Making() {
+  <h3>"Make a puzzle of your own"</h3>
+  <div class="making">
+    <p>
+      <strong>"Build it"</strong>
+      "In the Workshop, choose a tool and pick a square. New draft starts again from a blank, or "
+      "from a copy of any puzzle. Every edit can be undone."
+    </p>
+    <p>
+      <strong>"By keyboard"</strong>
+      "Each tool shows its key. The arrows move around the board, and Enter or Space uses the tool."
+    </p>
+    <p>
+      <strong>"Try it"</strong>
+      "Mend any square that's marked, and then solve it within {draft.longest_solution} moves. "
+      "Your best is its par. After any edit but the title's, you'll have to solve it again."
+    </p>
+    <p>
+      <strong>"Share it"</strong>
+      "The link holds the whole puzzle. Whoever opens it finds it in My puzzles from then on, to "
+      "play, share again or remove."
+    </p>
+  </div>
 }
 
 view Gravity() {

@@ -13,3 +13,9 @@ test "keys don't move a twin behind the help, and work again once it's closed" {
   tab.press("right")
   expect text_of(tab, ".age") == "4 | 3"
 }
+
+test "the help explains the workshop" {
+  tab = helpers.open_workshop()
+  tab.click("How to play")
+  expect text_of(tab, ".making strong") == "Build it | By keyboard | Try it | Share it"
+}
