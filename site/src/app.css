@@ -9,6 +9,9 @@
   background: none;
   color: var(--ink);
   outline: none;
+
+  /* A reunion's ripples may spread past the edge of a phone. */
+  overflow-x: clip;
 }
 
 header { display: flex; flex-wrap: wrap; align-items: center; justify-content: space-between; gap: 0.5rem 1rem }
@@ -16,6 +19,11 @@ header { display: flex; flex-wrap: wrap; align-items: center; justify-content: s
 .places [aria-current] { background: var(--secondary); color: var(--gold) }
 h1 { margin: 0; font-size: 1.5rem; letter-spacing: 0; color: var(--castor) }
 h1 span { position: relative; top: 0.18em; font-style: italic; color: var(--pollux) }
+
+/* The board's height counts on a header of one row. The names stay for screen readers. */
+@media (60rem <= width < 73rem) {
+  header button span { position: absolute; width: 1px; overflow: hidden; clip-path: inset(50%) }
+}
 
 @media (max-width: 40rem) {
   h1 { font-size: 1.25rem }

@@ -37,7 +37,10 @@ claim never uses link.encode except [link.write, link.open]
 view Page() {
   live is_building = bench.is_open and not game.is_trial
 
-  <div class="page dark" on.keydown={if @is_building { keys.press(event) } else { commands.press(event) }}>
+  <div
+    class="page dark"
+    on.keydown={if @is_building { keys.press(event) } else { commands.press(event) }}
+  >
     <Header/>
     if @is_building { <Workshop/> } else { <Game/> }
     <MyPuzzles/>
@@ -54,11 +57,15 @@ view Header() {
     <h1>"Twins " <span>"Out of Step"</span></h1>
     <Picker/>
     <div class="places">
-      <button class="ghost" aria-current={if bench.is_open { "true" }} on.click={game.open_workshop()}>
+      <button
+        class="ghost"
+        aria-current={if bench.is_open { "true" }}
+        on.click={game.open_workshop()}
+      >
         <Icon name={icons.hammer}/>"Workshop"
       </button>
       <button class="ghost" on.click={my_puzzles.show()}>
-        <Icon name={icons.library}/>"My puzzles"
+        <Icon name={icons.library}/><span>"My puzzles"</span>
       </button>
     </div>
     <div class="extras">
@@ -71,7 +78,7 @@ view Header() {
         <Icon name={if sound.is_on { icons.volume_2 } else { icons.volume_x }}/>
       </button>
       <button class="ghost" on.click={@shows_help = true}>
-        <Icon name={icons.book_open}/>"How to play"
+        <Icon name={icons.book_open}/><span>"How to play"</span>
       </button>
     </div>
   </header>

@@ -1,5 +1,8 @@
-import test_tabs { css, open_tab }
+import test_tabs { css, open_tab, wait }
 import ./helpers { is_drawn_at, news, open_muted, open_puzzle, play, rates_in_row, square }
+import ./rules/design { Design }
+import ./rules/draft { Draft }
+import ./rules/sketch { route, sketch }
 
 with test_tabs
 
@@ -96,9 +99,22 @@ test "the largest puzzle fits a small phone" {
   expect tab.bounding_box(square(0, 5)).width >= 30.0
 }
 
+test "a reunion at the board's edge doesn't widen a phone's page" {
+  tab = helpers.open_link(Draft {
+    title: "Edge",
+    design: Design.copy_of(sketch("CP")),
+    solution: route("R"),
+  })
+
+  tab.resize(340, 700)
+  play(tab, "R")
+  wait(1s)
+  expect not tab.overflows_horizontally(css("html"))
+}
+
 test "the board and its buttons fit a short window" {
   tab = open_puzzle(12)
-  tab.resize(1366, 650)
+  tab.resize(each(1366, 1170, 970), 650)
   button = tab.bounding_box("Undo")
   expect button.y + button.height <= 650.0
 }

@@ -74,7 +74,6 @@ fn source_for(wanted: Str) -> Source {
 }
 
 fn as_puzzle(opened: Made) -> Puzzle {
-  story = "This one came from a workshop. Its par is its maker's best, so you may be able to beat it."
   Puzzle { title: opened.draft.title, story: made_story, start: opened.start, solution: opened.draft.solution }
 }
 

@@ -42,7 +42,7 @@ pub view Reunion() {
     if game.source is :original(solved) and game.next_unsolved(solved) is none {
       <p class="score">"You've solved all {puzzles.all.size} puzzles."</p>
     }
-    <div class="choices">
+    <div class="choices" class.paired={game.is_trial}>
       <button on.click={@is_open = false}>"See the board"</button>
       <button on.click={game.start_over()}>"Play again"</button>
       if game.source is :original(solved) and game.next_unsolved(solved) is some(index) {

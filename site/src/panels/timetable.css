@@ -10,3 +10,5 @@ small { color: var(--faint-ink); font-size: 0.75rem }
 .strip .now { background: var(--ink); transform: scaleY(1.7) }
 .strip .ready { background: #3d9462 }
 .strip .ready.now { background: var(--good) }
+.strip.long { gap: 0 }
+.long span { border-radius: 0 }

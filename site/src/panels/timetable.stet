@@ -87,7 +87,7 @@ view Entry(news: Str, clock: Int, rate: Int, picture: view(), children: view()) 
 
 // This has a mark for each tick. Those from `ready_from` on are the ones worth waiting for.
 view Strip(length: Int, now: Int, ready_from: Int) {
-  <div class="strip" aria-hidden="true">
+  <div class="strip" class.long={length > 50} aria-hidden="true">
     for tick in 0..length {
       <span class.ready={tick >= ready_from} class.now={tick == now}></span>
     }

@@ -31,6 +31,7 @@ pub view Settings() {
         />
       }
     </div>
+    <p class="note">"A gap below 0 makes Pollux the older."</p>
   </section>
   <section class="panel">
     <h3>"The board"</h3>

@@ -168,13 +168,13 @@ test "the largest draft makes a link, and its workshop, game and list fit a smal
   set_time_limit(5m)
   maker = open_with(largest())
   maker.resize(340, 700)
-  expect not maker.overflows_horizontally(css("html, .panel"))
+  expect not maker.overflows_horizontally(css("html, header, main, .panel"))
   friend = open_tab("/#{shared_code(maker)}", browser: "friend")
   friend.resize(340, 700)
   friend.click("Sound")
   play_moves(friend, largest().solution)
   expect text_of(friend, ".tally") == "Move 200 · par 200 · best 200"
-  expect not friend.overflows_horizontally(css("html, .panel"))
+  expect not friend.overflows_horizontally(css("html, header, main, .panel"))
   wait(1s)
   friend.click(css("dialog button", text: "My puzzles"))
   friend.click("Share")

@@ -7,6 +7,7 @@ import ../rules/design { Design }
 import ../rules/draft { Draft }
 import ../rules/edits
 import ../rules/puzzles
+import ../rules/world { World }
 import ../shelf
 import ../words
 import ./bench
@@ -56,16 +57,21 @@ pub view Workshop() {
 }
 
 view NewDraft() {
-  copies = puzzles.all.map(it => Draft { title: it.title, design: Design.copy_of(it.start) })
-    + shelf.listed.map(it => Draft { ..it.draft, solution: [] })
-
   <menus.Menu>
     view label() { <Icon name={icons.file_plus}/>"New draft" }
     <menus.MenuItem on.click={bench.replace_with(Draft.blank())}>"Blank"</menus.MenuItem>
-    for i, copied in copies key i {
-      <menus.MenuItem on.click={bench.replace_with(copied)}>
-        "Copy of {copied.title}"
-      </menus.MenuItem>
+    for puzzle in puzzles.all key puzzle.title {
+      <CopyItem title={puzzle.title} start={puzzle.start}/>
+    }
+    if not shelf.listed.is_empty() { <hr/> }
+    for i, puzzle in shelf.listed key i {
+      <CopyItem title={puzzle.draft.title} start={puzzle.start}/>
     }
   </menus.Menu>
+}
+
+view CopyItem(title: Str, start: World) {
+  <menus.MenuItem on.click={bench.replace_with(Draft { title, design: Design.copy_of(start) })}>
+    "Copy of {title}"
+  </menus.MenuItem>
 }

@@ -85,3 +85,17 @@ test "a saved draft that makes no sense gives way to a blank one" {
   tab.reload()
   expect text_of(tab, "main h2") == "Untitled"
 }
+
+test "the menu keeps its arrow keys from the board" {
+  tab = open_workshop()
+  tab.press_in("New draft", "enter")
+  for key in ["down", "down", "enter"] { tab.press(key) }
+  expect text_of(tab, "main h2") == "Heavy Lifting"
+}
+
+test "random clicks, entries and reloads break nothing" {
+  set_time_limit(5m)
+  tab = open_workshop()
+  new_draft(tab, "Copy of Homecoming")
+  tab.run_random_steps(60)
+}
