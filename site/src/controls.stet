@@ -5,7 +5,10 @@ import ./hint
 import ./words
 
 pub view Controls() {
-  <Bar news={hint.shown?.text() else words.news(game.attempt, game.selected)} complaint={game.complaint}>
+  <Bar
+    news={hint.shown?.text() else words.news(game.attempt, game.selected)}
+    complaint={game.complaint}
+  >
     <Tool
       label="Switch twin"
       shortcut="X"

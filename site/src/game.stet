@@ -16,7 +16,9 @@ import ./words
 import ./workshop/bench
 
 const trial_story = "This is a trial of your draft, with no hints or scores."
-const made_story = "This one came from a workshop. Its par is its maker's best, so you may be able to beat it."
+
+const made_story =
+  "This one came from a workshop. Its par is its maker's best, so you may be able to beat it."
 
 live saved = storage.slot("twins-out-of-step", Progress())
 
@@ -74,12 +76,18 @@ fn source_for(wanted: Str) -> Source {
 }
 
 fn as_puzzle(opened: Made) -> Puzzle {
-  Puzzle { title: opened.draft.title, story: made_story, start: opened.start, solution: opened.draft.solution }
+  Puzzle {
+    title: opened.draft.title,
+    story: made_story,
+    start: opened.start,
+    solution: opened.draft.solution,
+  }
 }
 
 // The search goes on from this puzzle, and then comes round to any that were skipped.
 pub fn next_unsolved(after: Int) -> Int? {
-  List.filled_by(puzzles.all.size, i => (after + i) % puzzles.all.size)
+  List
+    .filled_by(puzzles.all.size, i => (after + i) % puzzles.all.size)
     .first_where(index => index != after and fewest_moves(puzzles.all[index].title) is none)
 }
 
@@ -130,7 +138,9 @@ pub fn remove(unwanted: Made) {
 
 // It may have been removed in another tab.
 task leave_removed_puzzle {
-  run while not bench.is_open and @source is :made(opened) and shelf.find(opened.draft.design) is none
+  run while not bench.is_open
+    and @source is :made(opened)
+    and shelf.find(opened.draft.design) is none
 
   open(0)
 }

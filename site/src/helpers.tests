@@ -49,7 +49,9 @@ pub fn place(tab: BrowserTab, tool: Str, xs: [Int]) {
   for x in xs { tab.click(square(x, 0)) }
 }
 
-pub fn field(machine: Str, label: Str) -> Text { css(".machine[aria-label='{machine}'] [aria-label='{label}']") }
+pub fn field(machine: Str, label: Str) -> Text {
+  css(".machine[aria-label='{machine}'] [aria-label='{label}']")
+}
 
 pub fn set(tab: BrowserTab, target: Str, text: Str) {
   tab.type(target, text)
@@ -59,17 +61,27 @@ pub fn set(tab: BrowserTab, target: Str, text: Str) {
 // Builds `examples.clockwork` from a blank draft.
 pub fn build_clockwork() -> BrowserTab {
   tab = open_workshop()
-  for (target, text) in [("Title", "Clockwork"), ("Columns", "9"), ("Rows", "1")] { set(tab, target, text) }
-  place(tab, "Deck", [0, 3, 4, 5, 6, 7, 8])
-  for (tool, x) in [("Castor", 0), ("Shuttle", 1), ("Gate", 4), ("Tree", 5), ("Pollux", 6), ("Yellow dwarf", 8)] {
-    place(tab, tool, [x])
-  }
-
-  for (target, text) in [("Castor's age", "5"), ("Castor older by", "7"), ("Shut for", "6"), ("Ripens at", "9")] {
+  for (target, text) in [("Title", "Clockwork"), ("Columns", "9"), ("Rows", "1")] {
     set(tab, target, text)
   }
 
-  for (machine, clock) in [("Shuttle", "4"), ("Gate", "2"), ("Tree", "1")] { set(tab, field(machine, "Clock"), clock) }
+  place(tab, "Deck", [0, 3, 4, 5, 6, 7, 8])
+  for (tool, x) in [
+    ("Castor", 0), ("Shuttle", 1), ("Gate", 4), ("Tree", 5), ("Pollux", 6), ("Yellow dwarf", 8),
+  ] {
+    place(tab, tool, [x])
+  }
+
+  for (target, text) in [
+    ("Castor's age", "5"), ("Castor older by", "7"), ("Shut for", "6"), ("Ripens at", "9"),
+  ] {
+    set(tab, target, text)
+  }
+
+  for (machine, clock) in [("Shuttle", "4"), ("Gate", "2"), ("Tree", "1")] {
+    set(tab, field(machine, "Clock"), clock)
+  }
+
   tab
 }
 

@@ -11,7 +11,10 @@ import ./workshop/verdict { ShareButton }
 
 fn score() -> Text {
   move_count = game.attempt.steps.size
-  if game.is_trial { return "{move_count.with_noun("move", "moves")}. {verdict.standing()}" }
+  if game.is_trial {
+    return "{move_count.with_noun("move", "moves")}. {verdict.standing()}"
+  }
+
   words.score(move_count, game.puzzle.par())
 }
 

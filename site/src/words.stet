@@ -73,9 +73,17 @@ pub fn score(move_count: Int, par: Int) -> Text {
 // A square of the draft, for someone who can't see it.
 pub fn square(design: Design, here: Square) -> Text {
   rate = gravity.rate_among(design.stars, here)
-  var parts: List<Text> = [if design.decks.has(here) { "deck at rate {rate}" } else { "empty space" }]
-  for who in Who.all { if design.square_of(who) == here { parts.push(who.label) } }
-  for star in design.stars { if star.square == here { parts.push(star.kind.label) } }
+  var parts: List<Text> = [
+    if design.decks.has(here) { "deck at rate {rate}" } else { "empty space" },
+  ]
+  for who in Who.all {
+    if design.square_of(who) == here { parts.push(who.label) }
+  }
+
+  for star in design.stars {
+    if star.square == here { parts.push(star.kind.label) }
+  }
+
   if design.gates.any(it => it.square == here) { parts.push("gate") }
   if design.shuttles.any(it => it.dock == here) { parts.push("shuttle's dock") }
   if design.trees.any(it => it.square == here) { parts.push("tree") }

@@ -57,7 +57,12 @@ pub view Canvas(decks: Decks, children: view(), ...svg) {
   width = decks.width() * square_size + 2 * margin
   height = decks.height() * square_size + 2 * margin
 
-  <svg class="board" viewBox="{corner} {corner} {width} {height}" style.max-width="{width * 3 / 2}px" ...>
+  <svg
+    class="board"
+    viewBox="{corner} {corner} {width} {height}"
+    style.max-width="{width * 3 / 2}px"
+    ...
+  >
     children()
   </svg>
 }

@@ -31,6 +31,7 @@ pub data Shuttle {
   pace: Positive,
   clock: Ticks = 0,
 }
+
 pub Shuttle is Bytes, Json
 
 pub fn Shuttle.stop(self, steps: Int) -> Square { @dock.toward(@heading, steps: steps) }

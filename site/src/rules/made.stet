@@ -10,9 +10,15 @@ pub type Made { pub readonly draft: Draft, pub readonly start: World }
 pub type Flaw = breaks_a_rule | unsolved
 
 pub fn Made.check(draft: Draft) -> Made {
-  claim if succeeds { result.draft == draft and draft.design.start() == result.start }
+  claim if succeeds {
+    result.draft == draft and draft.design.start() == result.start
+  }
+
   claim if succeeds { draft.design.is_within_limits() and is_sound(draft.design) }
-  claim if succeeds { 1 <= draft.title.char_count() <= 40 and 1 <= draft.solution.size <= 200 }
+  claim if succeeds {
+    1 <= draft.title.char_count() <= 40 and 1 <= draft.solution.size <= 200
+  }
+
   claim if succeeds { solves(result.start, draft.solution) }
 
   // Nothing is refused without cause.

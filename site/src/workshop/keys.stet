@@ -20,13 +20,16 @@ pub table key_for(tool: Tool) -> Str {
   :tree    => "t"
 }
 
-const all: List<Command<Action>> =
-  Direction.all.map(it => Command { id: Action.aim(it), label: "Go {it.name}", keys: it.name })
-    + Tool.all.map(it => Command { id: Action.choose(it), label: it.label, keys: key_for(it) })
-    + [
-      Command { id: Action.undo, label: "Undo", keys: "z" },
-      Command { id: Action.redo, label: "Redo", keys: "y" },
-    ]
+const all: List<Command<Action>> = Direction.all.map(it => Command {
+  id: Action.aim(it),
+  label: "Go {it.name}",
+  keys: it.name,
+})
+  + Tool.all.map(it => Command { id: Action.choose(it), label: it.label, keys: key_for(it) })
+  + [
+    Command { id: Action.undo, label: "Undo", keys: "z" },
+    Command { id: Action.redo, label: "Redo", keys: "y" },
+  ]
 
 var listener = shortcuts.Listener()
 

@@ -32,6 +32,7 @@ pub view Palette() {
 
 view Picture(tool: Tool) {
   square = Square(0, 0)
+
   match tool {
     :deck => <Tile rate={4}/>
     :space => <Space/>
@@ -42,7 +43,9 @@ view Picture(tool: Tool) {
     :giant => <StarSprite kind={:giant}/>
     :neutron => <StarSprite kind={:neutron}/>
     :gate => <GateSprite gate={Gate { square, shut_for: 1, open_for: 1 }}/>
-    :shuttle => <ShuttleSprite shuttle={Shuttle { dock: square, heading: :right, reach: 1, pace: 4 }}/>
+    :shuttle => <ShuttleSprite
+      shuttle={Shuttle { dock: square, heading: :right, reach: 1, pace: 4 }}
+    />
     :tree => <TreeSprite tree={Tree { square, ripe_at: 1, clock: 1 }}/>
   }
 }

@@ -109,6 +109,8 @@ view Scenery(design: Design) {
   }
 }
 
-pub view Space() { <rect class="space" x="-44" y="-44" width="88" height="88" rx="14"/> }
+pub view Space() {
+  <rect class="space" x="-44" y="-44" width="88" height="88" rx="14"/>
+}
 
 view Outline() { <rect x="-48" y="-48" width="96" height="96" rx="15"/> }
