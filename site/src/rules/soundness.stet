@@ -1,7 +1,10 @@
 // What's wrong with a design, if anything.
 import ./design { Design }
+import ./gravity { Ticks }
 import ./grid { Square }
-import ./world { Who }
+import ./laws
+import ./machines { Shuttle }
+import ./world { Who, World }
 
 pub table Fault   | sentence: Str {
   no_castor       | "Castor isn't on the board."
@@ -21,6 +24,8 @@ pub fn faults(design: Design) -> List<Fault> {
 }
 
 fn has(design: Design, fault: Fault) -> Bool {
+  claim result == not is_free_of(design, fault)
+
   match fault {
     :no_castor => design.castor is none
     :no_pollux => design.pollux is none
@@ -62,30 +67,54 @@ fn standing(design: Design) -> List<Square> {
 pub fn tracks(design: Design) -> List<Square> { design.shuttles.flat_map(it => it.track()) }
 
 fn repeated(squares: [Square]) -> List<Square> {
+  claim result.is_empty() == are_distinct(squares)
+
   squares.filter(square => squares.count(it => it == square) > 1)
 }
 
-// The rule as README.md gives it.
 pub spec fn is_sound(design: Design) -> Bool {
-  castor = design.castor else return false
-  pollux = design.pollux else return false
+  every fault: Fault { is_free_of(design, fault) }
+}
+
+// The rules as README.md gives them.
+spec fn is_free_of(design: Design, fault: Fault) -> Bool {
   others = design.stars.map(it => it.square)
     + design.gates.map(it => it.square)
     + design.trees.map(it => it.square)
 
-  design.decks.has(castor)
-    and design.decks.has(pollux)
-    and (every it in others { design.decks.has(it) and it != castor and it != pollux })
-    and are_distinct(others)
-    and (every shuttle in design.shuttles {
-      every it in shuttle.track() { design.is_on_board(it) and not design.decks.has(it) }
-    })
-    and are_distinct(design.shuttles.flat_map(it => it.track()))
-    and not (castor == pollux and design.ages.castor - design.ages.pollux == design.gap)
+  match fault {
+    :no_castor => design.castor is not none
+    :no_pollux => design.pollux is not none
+    :off_deck => (every it in others { design.decks.has(it) })
+      and (every who: Who {
+        if design.square_of(who) is some(it) { design.decks.has(it) }
+      })
+    :crowded =>
+      are_distinct(others) and (every it in others { design.castor != it and design.pollux != it })
+    :track_off_board => every shuttle in design.shuttles {
+      every it in shuttle.track() { design.is_on_board(it) }
+    }
+    :track_over_deck => every shuttle in design.shuttles {
+      every steps in 0..=shuttle.reach { not design.decks.has(shuttle.stop(steps)) }
+    }
+    :tracks_cross => are_distinct(design.shuttles.flat_map(it => it.track()))
+    :reunited => design.castor is none
+      or design.castor != design.pollux
+      or design.ages.castor - design.ages.pollux != design.gap
+  }
 }
 
 spec fn are_distinct(squares: [Square]) -> Bool {
   every i, a in squares {
     every j, b in squares { i == j or a != b }
   }
+}
+
+// This is what the laws need, to keep a twin from ever being in empty space or inside a star.
+pub proof fn a_sound_start_is_safe_to_play(design: Design, start: World, later: Ticks) {
+  require is_sound(design) and identical(design.start(), some(start))
+
+  claim start.decks.has(start.castor.square) and start.decks.has(start.pollux.square)
+  claim laws.stars_stand_alone(start)
+  claim every it in start.shuttles { not start.decks.has(Shuttle { ..it, clock: later }.square()) }
 }
