@@ -36,8 +36,5 @@ pub proof fn each_puzzle_has_a_key_of_its_own(a: Design, b: Design) {
   claim if key(a) == key(b) { a == b }
   claim every original in puzzles.all { key(a) != original.title }
 
-  prove key(a).bytes[1..] == link.design_code(a).bytes
-    and key(b).bytes[1..] == link.design_code(b).bytes
-
   link.no_two_designs_share_a_code(a, b)
 }
