@@ -47,6 +47,8 @@ test "a bad link is refused in a sentence, and changes nothing saved" {
   too_wide = Draft { ..corridor(), design: Design.copy_of(sketch("B...o......", gap: 1)) }
   tab = open_muted(1)
   play(tab, "rrll")
+  tab.click("Workshop")
+  helpers.new_draft(tab, "Copy of Two Locks")
   tab.visit(whole)
   play(tab, "r")
   before = everything_saved(tab)
