@@ -1,10 +1,12 @@
 # Twins Out of Step
 
-A puzzle in a web page. Time runs slowly near stars, and you can push the stars. Bring Castor and Pollux to one square with exactly the requested gap in their ages, past gates, shuttles and fruit trees that each keep their own time. There are twelve puzzles, and a chart of both lives grows as you play.
+A puzzle in a web page. Time runs slowly near stars, and you can push the stars. Bring Castor and Pollux to one square with exactly the requested gap in their ages, past gates, shuttles and fruit trees that each keep their own time. There are twelve puzzles, and a chart of both lives grows as you play. In the workshop you can build your own, and share it by a link.
 
 Step with the arrow keys, or click a square beside the selected twin. Walk into a star to push it. X switches twins, Z undoes, Y redoes, R starts over and H gives a hint.
 
-The browser keeps your best scores, which puzzle is open and each puzzle's unfinished attempt, whose moves you can still undo when you come back. Two tabs on one puzzle share its attempt. It doesn't keep moves that you've undone or started over from, and a puzzle that you leave at a reunion starts afresh.
+In the workshop, choose a tool and pick a square, or drag to lay or clear a room of deck. Each tool shows its key. The arrows move around the board, Enter or Space uses the tool, Z undoes and Y redoes.
+
+The browser keeps your draft, My puzzles, your best scores, which puzzle is open and each puzzle's unfinished attempt, whose moves you can still undo when you come back. Two tabs on one puzzle share its attempt. It doesn't keep moves that you've undone or started over from, and a puzzle that you leave at a reunion starts afresh.
 
     stet run --watch    # serves the page, and prints its address
     stet test           # needs Node 22.15 or later, and Chromium
@@ -51,7 +53,7 @@ These must always hold:
 | A shuttle's reach, in any heading | 1 | 9, which spans the widest board |
 | A tree's ripening tick | 1 | 99 |
 
-A star or a machine replaces the one that's on its square. Shrinking the board removes what falls outside it.
+A field makes its edit at Enter or when it's left, and turns down an entry that's out of range. A star or a machine replaces the one that's on its square. Shrinking the board removes what falls outside it.
 
 **A sound draft** has both twins, and every star, gate and tree, on deck. Only the twins share a square. Each shuttle's track is inside the board, over empty space and clear of other tracks. It doesn't start at a reunion. An unsound draft can't be tried, and the page says what's wrong and marks the squares.
 
@@ -59,7 +61,7 @@ A star or a machine replaces the one that's on its square. Shrinking the board r
 
 **A link** holds the puzzle and its solution after the `#`, so no server sees it. Opening one adds the puzzle to My puzzles, opens it and clears the address, so a reload shows whichever puzzle was last open. A link that's damaged, breaks a rule or isn't solved by its solution is refused, and changes nothing saved.
 
-**My puzzles** lists a puzzle once, with its first title and its shortest solution. Links are the same puzzle if they differ only in those, and the order in which pieces were placed makes no difference. Each has its own score and attempt, which go when it's removed. Removing the open one shows puzzle 1. Beating par doesn't change par. A made puzzle never counts as one of the twelve.
+**My puzzles** lists a puzzle once, with its first title and its shortest solution. Links are the same puzzle if they differ only in those, and the order in which pieces were placed makes no difference. Each has its own score and attempt, which go when it's removed. Removing the open one shows puzzle 1. Beating par doesn't change par, and hints keep to the maker's solution until the player leaves it. A made puzzle never counts as one of the twelve.
 
 ## What's proved
 
@@ -74,8 +76,13 @@ These hold for every world and move, and not just in the twelve puzzles.
 - **Fruit.** Either twin is strong after a move if and only if he already was, or he spent it under a tree that's ripe by its end.
 - **Reunions.** It's a reunion if and only if the twins share a square with the requested gap. No move is accepted after one.
 - **The record** behind the chart gains each move, whether it was a push, and the twins' true ages. It keeps the earlier ones.
-- **Scores.** Recording a score leaves the lower of it and the puzzle's old best, and changes no other puzzle's. The page records one only at a reunion.
+- **Scores.** Recording a score leaves the lower of it and the puzzle's old best, and changes no other puzzle's. The page records one only at a reunion. Forgetting a score changes no other, and the page only does so after a yes to a question. No two designs are saved under one key, nor any under the key of one of the twelve.
 - **Hints.** The search skips a world whose fingerprint it has seen. Two worlds of a puzzle that share a fingerprint allow the same moves, are both reunions or both not, and still share one after a move. So skipping loses no route.
+- **Soundness.** Each fault is reported if and only if the draft breaks that rule. A sound start has its twins on deck and its stars alone, and no shuttle of it ever flies over the deck, which is what the laws above need.
+- **Made puzzles.** One can only come from a check, or take the title of another that did. What passes is sound, is within the limits, and has a solution of 1 to 200 lawful moves that ends at its first reunion.
+- **Links.** A checked puzzle's code opens that same puzzle, with its title and solution. No other code opens it.
+- **The draft.** An edit by a tool or a number withdraws the solution just when it changes the design. A trial's route is only kept for the design that it solved, and never lengthens par.
+- **My puzzles.** Adding a puzzle that's listed already adds no row, keeps its first title and the lower par, and changes no other row. Any other is added at the end.
 
 ### Where the proofs stop
 
@@ -83,6 +90,8 @@ These hold for every world and move, and not just in the twelve puzzles.
 - They're about values, and none says what's drawn, or that a key or a click asks for the right move.
 - That the page records a score only at a reunion rests on Stet's experimental model of a page. That it passes the right puzzle and number of moves is only tested. So is that it keeps the saved scores, since no claim stops it from replacing them all.
 - Saving and restoring an attempt is only tested, though the restored moves go through the proved rules.
+- That a move or a removal leaves other puzzles' attempts alone is only tested. So is that the page uses the right puzzle's key, and shares the draft that it shows.
+- That every value up to a limit is accepted is only tested, as are what each tool does, which squares are marked, and undoing, renaming or replacing the draft.
 - The search's own loop, and the choice of a hint from the known routes, are only tested.
 
 ## What's only tested
@@ -90,6 +99,7 @@ These hold for every world and move, and not just in the twelve puzzles.
 - **The puzzles.** Each can be solved in its par and in no fewer moves, which a test finds by trying every shorter route. Each starts with its stars alone on the deck, and keeps its shuttles off the deck and off each other's tracks.
 - **What the page shows.** At every move of each solution and of two detours, page tests read back the board, the timetable and the twins' cards, and compare them with the proved rules. They read the chart at the end of each. Others compare with answers worked out by hand.
 - **Playing.** Generated runs of moves, undo, redo, starting over, changing puzzle, reloading and moves in a second tab are compared with a plain model, scores and saved attempts included. Clicks, damaged saves, full storage and the layout on a phone have examples.
+- **The workshop and links.** Page tests build, try, share, open and remove puzzles, and compare with figures worked out by hand. They cover the mouse, a finger, the keyboard, two tabs, refused links, and the largest draft on a phone. Generated runs check that three puzzles of one title keep their own scores and attempts. One link is cut and changed at every character, and one is written out, so that links already sent go on opening.
 - **Hints.** Routes that are found after random wandering are lawful and end in a reunion. Page tests follow the hints to the end in three puzzles. In two, generated runs check that moves which were undone don't make that way longer. The search is limited, so "No way turned up" doesn't mean that there is none. Expect it early in the last puzzle, where the hint then says how far to undo, or keeps to your own earlier moves if a way was found from them.
 
 How the sound sounds isn't checked at all, and nor are the colors, the animation or the shapes of the pieces.
@@ -98,10 +108,12 @@ How the sound sounds isn't checked at all, and nor are the colors, the animation
 
 | In site/src | What it has |
 |-|-|
-| rules/ | The game and its claims, with no vars or views. Start with moves.stet and laws.stet. The puzzles are in puzzles.stet, and the proof behind the search is in fingerprint.stet |
+| rules/ | The game and its claims, with no vars or views. Start with moves.stet and laws.stet. The puzzles are in puzzles.stet, and the proof behind the search is in fingerprint.stet. A player's puzzle goes through design, soundness, draft, made and link |
+| workshop/ | The draft's state, in bench.stet, and the views that edit it |
+| shelf.stet, my_puzzles.stet, arrival.stet, share.stet | The list of made puzzles, and the links that come and go |
 | game.stet, hint.stet | The state, and what a player can do to it |
 | board/ | The drawing of the board |
 | panels/ | The request, the timetable and the chart |
 | app.stet and the rest | The page around them |
 
-The page uses Stet's look, icons, dialog, tooltips, shortcuts and extra/undo. It leaves extra/data_table, since the timetable is at most three drawings with nothing to sort. It leaves toasts, since news comes with every move and is easier to read in one fixed line. And it leaves tabs for the row of puzzles, since they would take the arrow keys from the twins.
+The page uses Stet's look, icons, dialog, menus, tooltips, shortcuts and extra/undo. It leaves extra/data_table, since the timetable is at most six drawings with nothing to sort, and My puzzles is a list of titles and buttons with no columns. It leaves toasts, since news comes with every move and is easier to read in one fixed line. And it leaves tabs for the row of puzzles, since they would take the arrow keys from the twins. The workshop's cursor doesn't use list_keys, which moves along one axis.
