@@ -95,7 +95,7 @@ test "sound stays off once it's turned off" {
 test "the largest puzzle fits a small phone" {
   tab = open_puzzle(12)
   tab.resize(340, 700)
-  expect not tab.overflows_horizontally(css("html"))
+  expect not tab.overflows_horizontally(css("html, .page"))
   expect tab.bounding_box(square(0, 5)).width >= 30.0
 }
 
