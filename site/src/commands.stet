@@ -4,7 +4,7 @@ import ./game
 import ./hint
 import ./rules/grid { Direction }
 
-pub type Action = step(Direction) | switch_twin | undo | redo | start_over | hint
+pub type Action = step(Direction) | switch_twin | undo | redo | start_over | hint | use_gap
 
 pub const all: List<Command<Action>> = [
   Command { id: :step(:up), label: "Step up", keys: "up" },
@@ -16,6 +16,7 @@ pub const all: List<Command<Action>> = [
   Command { id: :redo, label: "Redo", keys: "y" },
   Command { id: :start_over, label: "Start over", keys: "r" },
   Command { id: :hint, label: "Hint", keys: "h" },
+  Command { id: :use_gap, label: "Use a trial's gap", keys: "g" },
 ]
 
 var listener = shortcuts.Listener()
@@ -29,5 +30,6 @@ pub fn press(event: KeyEvent) {
     :redo => game.redo_move()
     :start_over => game.start_over()
     :hint => hint.ask()
+    :use_gap => game.use_gap()
   }
 }

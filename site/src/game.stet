@@ -9,6 +9,7 @@ import ./rules/made { Made }
 import ./rules/moves { Move }
 import ./rules/progress { Progress }
 import ./rules/puzzles { Puzzle }
+import ./rules/reached { Obstacle }
 import ./rules/world { Who, World }
 import ./shelf
 import ./sound
@@ -32,6 +33,9 @@ live saved_routes = storage.slot(
 
 // An original is one of the twelve, and a trial is the maker's play of his draft.
 pub type Source = original(Int) | made(Made) | trial(World)
+
+// What would come of using the gap that a trial has reached.
+pub type GapOffer = usable(Made) | unusable(Obstacle)
 
 pub var source = source_for(@saved.value.last_opened)
 
@@ -66,6 +70,16 @@ pub var complaint: Text? = none
 pub live is_won = @attempt.world.is_reunion()
 pub live can_undo = @history.can_undo()
 pub live can_redo = @history.can_redo()
+
+pub live gap_offer: GapOffer? = if @is_trial and @attempt.has_met_at_another_gap() {
+  GapOffer.usable(
+    reached.with_gap(bench.current, @attempt.world.gap(), @attempt.route())
+  ) catch obstacle {
+    GapOffer.unusable(obstacle)
+  }
+} else {
+  none
+}
 
 fn source_for(wanted: Str) -> Source {
   if shelf.listed.first_where(it => collection.key(it.draft.design) == wanted) is some(found) {
@@ -113,6 +127,15 @@ pub fn try_draft() {
   resume()
 }
 
+// The moves are played again, so that undoing them doesn't bring back the old request.
+pub fn use_gap() {
+  some(:usable(solved)) = copy @gap_offer else return
+  bench.replace_with(solved.draft)
+  @source = :trial(solved.start)
+  replay(solved.draft.solution, may_reunite: true)
+  sound.ring_for_move(@attempt)
+}
+
 // Another tab may edit the draft during a trial.
 task leave_outdated_trial {
   run while @source is :trial(start) and bench.current.design.start() != start
@@ -152,14 +175,16 @@ fn unfinished_route() -> List<Move> {
   if @is_won { [] } else { @attempt.route() }
 }
 
-// Plays the saved moves again, so that each can be undone. They may be from another version of the
-// puzzle, so this stops at one that's refused, or that would end it.
-fn resume() {
+// The saved moves may be from another version of the puzzle, where they didn't end it.
+fn resume() { replay(saved_route(), may_reunite: false) }
+
+// Plays moves from the start, so that each can be undone, and stops at one that's refused.
+fn replay(route: [Move], may_reunite: Bool) {
   @attempt = Journey(@puzzle.start)
   @history.clear()
-  for move in saved_route() {
+  for move in route {
     var next = copy @attempt
-    if not next.play(move) or next.world.is_reunion() { break }
+    if not next.play(move) or (next.world.is_reunion() and not may_reunite) { break }
     @history.record(replace(edit @attempt, next))
   }
 

@@ -89,6 +89,27 @@ pub fn saved_draft(tab: BrowserTab) -> Draft {
   json.decode<Draft>(tab.stored(:local, "twins-out-of-step-draft") else panic("there's no draft"))
 }
 
+pub fn open_with(saved: Draft) -> BrowserTab {
+  tab = open_workshop()
+  tab.store(:local, "twins-out-of-step-draft", json.encode(saved))
+  tab
+}
+
+pub fn try_out(tab: BrowserTab, letters: Str) {
+  tab.click("Try it")
+  play(tab, letters)
+  tab.click("Workshop")
+}
+
+pub fn shared_code(tab: BrowserTab) -> Text {
+  tab.click("Share")
+  address = tab.value("Link")
+  tab.click("Done")
+  address.cut('#').1 else panic("the link has no code")
+}
+
+pub fn shared(tab: BrowserTab) -> Draft { link.open(shared_code(tab)).draft }
+
 // The numbers that are drawn on a row of squares, from left to right.
 pub fn rates_in_row(tab: BrowserTab, y: Int) -> Text {
   tab.texts(css("[data-square$=',{y}'] .rate")).join("")

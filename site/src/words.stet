@@ -1,9 +1,11 @@
 // The sentences that describe a game.
-import ./rules/design { Design }
+import ./rules/design { Design, Setting }
+import ./rules/draft { longest_solution }
 import ./rules/gravity
 import ./rules/grid { Square }
 import ./rules/journey { Journey }
 import ./rules/moves { Refusal }
+import ./rules/reached { Obstacle }
 import ./rules/world { Who, World }
 
 pub fn ticks(count: Int) -> Text { count.with_noun("tick", "ticks") }
@@ -39,6 +41,14 @@ pub table refusal(reason: Refusal) -> Str {
   :gate_shut    => "That gate is shut until its own clock opens it."
   :too_heavy    => "Only a twin who has eaten fruit can push a neutron star."
   :star_blocked => "A star needs a bare square to slide onto."
+}
+
+// This reads well after "since".
+pub table obstacle(reason: Obstacle) -> Text {
+  :too_wide        => "it's more than {ticks(Setting.gap.most)}"
+  :too_long        => "the trial has passed {longest_solution} moves"
+  :starts_reunited => "the twins would start at a reunion"
+  :outdated        => "the draft has changed"
 }
 
 // Says what has just happened, or what to do about it.

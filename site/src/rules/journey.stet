@@ -71,6 +71,10 @@ pub fn Journey.play(edit self, move: Move) -> Bool {
 
 pub fn Journey.route(self) -> List<Move> { @steps.map(step => step.move) }
 
+pub fn Journey.has_met_at_another_gap(self) -> Bool {
+  not @steps.is_empty() and @world.are_together() and not @world.is_reunion()
+}
+
 // How much a twin aged in the latest move, which is 0 before the first.
 pub fn Journey.last_gain(self, who: Who) -> Int {
   @lives[@steps.size].of(who) - @lives[max(0, @steps.size - 1)].of(who)

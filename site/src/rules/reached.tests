@@ -18,7 +18,7 @@ test "everything else stays as it was built, and not as the route left it" {
 }
 
 test "the solution ends at the first meeting with that gap" {
-  expect with_gap(corridor(), 2, route("rrRRlLlL")).draft == corridor("rrRR", gap: 2)
+  expect with_gap(corridor(), 3, route("rrRRLlLl")).draft == corridor("rrRRLl", gap: 3)
 }
 
 test "a gap of 99 can be used either way, and one of 100 can't" {

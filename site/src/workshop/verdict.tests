@@ -1,8 +1,8 @@
 import json
 import test_tabs { BrowserTab, css, open_tab, wait }
 import ../helpers {
-  build_clockwork, everything_saved, new_draft, news, open_muted, open_workshop, place, play,
-  play_clockwork, play_moves, set, text_of,
+  build_clockwork, everything_saved, new_draft, news, open_muted, open_with, open_workshop, place,
+  play, play_clockwork, play_moves, set, shared, shared_code, text_of, try_out,
 }
 import ../rules/design { Design }
 import ../rules/draft { Draft }
@@ -25,27 +25,6 @@ fn build_corridor() -> BrowserTab {
   for (tool, x) in [("Castor", 0), ("Pollux", 0), ("Yellow dwarf", 4)] { place(tab, tool, [x]) }
   tab
 }
-
-fn open_with(saved: Draft) -> BrowserTab {
-  tab = open_workshop()
-  tab.store(:local, "twins-out-of-step-draft", json.encode(saved))
-  tab
-}
-
-fn try_out(tab: BrowserTab, letters: Str) {
-  tab.click("Try it")
-  play(tab, letters)
-  tab.click("Workshop")
-}
-
-fn shared_code(tab: BrowserTab) -> Text {
-  tab.click("Share")
-  address = tab.value("Link")
-  tab.click("Done")
-  address.cut('#').1 else panic("the link has no code")
-}
-
-fn shared(tab: BrowserTab) -> Draft { link.open(shared_code(tab)).draft }
 
 test "a draft is shared once it's solved, and an edit withdraws that until it's undone" {
   set_time_limit(120s)
