@@ -49,6 +49,11 @@ view Making() {
       "Your best is its par. After any edit but the title's, you'll have to solve it again."
     </p>
     <p>
+      <strong>"Use this gap"</strong>
+      "If the twins meet at another gap in a trial, this button makes it the one that you ask for, "
+      "and your moves count as solving it. Undo in the workshop brings back the old gap."
+    </p>
+    <p>
       <strong>"Share it"</strong>
       "The link holds the whole puzzle. Whoever opens it finds it in My puzzles from then on, to "
       "play, share again or remove."

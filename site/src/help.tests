@@ -17,5 +17,6 @@ test "keys don't move a twin behind the help, and work again once it's closed" {
 test "the help explains the workshop" {
   tab = helpers.open_workshop()
   tab.click("How to play")
-  expect text_of(tab, ".making strong") == "Build it | By keyboard | Try it | Share it"
+  expect text_of(tab, ".making strong")
+    == "Build it | By keyboard | Try it | Use this gap | Share it"
 }
