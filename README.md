@@ -2,7 +2,7 @@
 
 A puzzle in a web page. Time runs slowly near stars, and you can push the stars. Bring Castor and Pollux to one square with exactly the requested gap in their ages, past gates, shuttles and fruit trees that each keep their own time. There are twelve puzzles, and a chart of both lives grows as you play. In the workshop you can build your own, and share it by a link.
 
-Step with the arrow keys, or click a square beside the selected twin. Walk into a star to push it. X switches twins, Z undoes, Y redoes, R starts over and H gives a hint.
+Step with the arrow keys, or click a square beside the selected twin. Walk into a star to push it. X switches twins, Z undoes, Y redoes, R starts over and H gives a hint. In a trial of your own puzzle, G uses the gap that the twins have met at.
 
 In the workshop, choose a tool and pick a square, or drag to lay or clear a room of deck. Each tool shows its key. The arrows move around the board, Enter or Space uses the tool, Z undoes and Y redoes.
 
@@ -85,7 +85,8 @@ These hold for every world and move, and not just in the twelve puzzles.
 - **Soundness.** Each fault is reported if and only if the draft breaks that rule. A sound start has its twins on deck and its stars alone, and no shuttle of it ever flies over the deck, which is what the laws above need.
 - **Made puzzles.** One can only come from a check, or take the title of another that did. What passes is sound, is within the limits, and has a solution of 1 to 200 lawful moves that ends at its first reunion.
 - **Links.** A checked puzzle's code opens that same puzzle, with its title and solution. No other code opens it.
-- **The draft.** An edit by a tool or a number withdraws the solution just when it changes the design. A trial's route is only kept for the design that it solved, and never lengthens par.
+- **The draft.** An edit by a tool or a number withdraws the solution just when it changes the design. The route to a trial's reunion is only kept for the design that it solved, and never lengthens par.
+- **Using a gap.** The new draft differs only in its gap and its solution, which is the played route as far as its first reunion at that gap. It's sound, and that solution solves it. A gap that a route reaches on a sound draft is refused if and only if it's beyond 99, the route has over 200 moves, or the twins start together at it. The page's function for it saves nothing except through the one that replaces the draft.
 - **My puzzles.** Adding a puzzle that's listed already adds no row, keeps its first title and the lower par, and changes no other row. Any other is added at the end.
 
 ### Where the proofs stop
@@ -96,6 +97,7 @@ These hold for every world and move, and not just in the twelve puzzles.
 - Saving and restoring an attempt is only tested, though the restored moves go through the proved rules.
 - That a move or a removal leaves other puzzles' attempts alone is only tested. So is that the page uses the right puzzle's key, and shares the draft that it shows.
 - That every value up to a limit is accepted is only tested, as are what each tool does, which squares are marked, and undoing, renaming or replacing the draft.
+- That one undo restores the old gap and solution is only tested. So are that the page uses the trial's own gap and moves, that it offers this only in a trial, and which reason it gives for a refusal.
 - The search's own loop, and the choice of a hint from the known routes, are only tested.
 
 ## What's only tested
@@ -103,7 +105,7 @@ These hold for every world and move, and not just in the twelve puzzles.
 - **The puzzles.** Each can be solved in its par and in no fewer moves, which a test finds by trying every shorter route. Each starts with its stars alone on the deck, and keeps its shuttles off the deck and off each other's tracks.
 - **What the page shows.** At every move of each solution and of two detours, page tests read back the board, the timetable and the twins' cards, and compare them with the proved rules. They read the chart at the end of each. Others compare with answers worked out by hand.
 - **Playing.** Generated runs of moves, undo, redo, starting over, changing puzzle, reloading and moves in a second tab are compared with a plain model, scores and saved attempts included. Clicks, damaged saves, full storage and the layout on a phone have examples.
-- **The workshop and links.** Page tests build, try, share, open and remove puzzles, and compare with figures worked out by hand. They cover the mouse, a finger, the keyboard, two tabs, refused links, and the largest draft on a phone. Generated runs check that three puzzles of one title keep their own scores and attempts. One link is cut and changed at every character, and one is written out, so that links already sent go on opening.
+- **The workshop and links.** Page tests build, try, share, open and remove puzzles, use a trial's gap, and compare with figures worked out by hand. They cover the mouse, a finger, the keyboard, two tabs, refused links, and the largest draft on a phone. Generated runs check that three puzzles of one title keep their own scores and attempts. One link is cut and changed at every character, and one is written out, so that links already sent go on opening.
 - **Hints.** Routes that are found after random wandering are lawful and end in a reunion. Page tests follow the hints to the end in three puzzles. In two, generated runs check that moves which were undone don't make that way longer. The search is limited, so "No way turned up" doesn't mean that there is none. Expect it early in the last puzzle, where the hint then says how far to undo, or keeps to your own earlier moves if a way was found from them.
 
 How the sound sounds isn't checked at all, and nor are the colors, the animation or the shapes of the pieces.
@@ -112,7 +114,7 @@ How the sound sounds isn't checked at all, and nor are the colors, the animation
 
 | In site/src | What it has |
 |-|-|
-| rules/ | The game and its claims, with no vars or views. Start with moves.stet and laws.stet. The puzzles are in puzzles.stet, and the proof behind the search is in fingerprint.stet. A player's puzzle goes through design, soundness, draft, made and link |
+| rules/ | The game and its claims, with no vars or views. Start with moves.stet and laws.stet. The puzzles are in puzzles.stet, and the proof behind the search is in fingerprint.stet. A player's puzzle goes through design, soundness, draft, made and link, and reached.stet gives it a trial's gap |
 | workshop/ | The draft's state, in bench.stet, and the views that edit it |
 | shelf.stet, my_puzzles.stet, arrival.stet, share.stet | The list of made puzzles, and the links that come and go |
 | game.stet, hint.stet | The state, and what a player can do to it |

@@ -129,6 +129,9 @@ pub fn try_draft() {
 
 // The moves are played again, so that undoing them doesn't bring back the old request.
 pub fn use_gap() {
+  // It saves nothing but the draft.
+  claim never uses Storage.set except [bench.replace_with]
+
   some(:usable(solved)) = copy @gap_offer else return
   bench.replace_with(solved.draft)
   @source = :trial(solved.start)

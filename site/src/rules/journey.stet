@@ -72,6 +72,11 @@ pub fn Journey.play(edit self, move: Move) -> Bool {
 pub fn Journey.route(self) -> List<Move> { @steps.map(step => step.move) }
 
 pub fn Journey.has_met_at_another_gap(self) -> Bool {
+  claim result
+    == (@steps.size > 0
+      and @world.castor.square == @world.pollux.square
+      and @world.castor.clock != @world.pollux.clock + @world.requested_gap)
+
   not @steps.is_empty() and @world.are_together() and not @world.is_reunion()
 }
 
