@@ -1,12 +1,12 @@
 import json
 import test_tabs { BrowserTab, css, open_tab, wait }
 import ./helpers {
-  build_clockwork, everything_saved, news, open_muted, open_with, play, saved_draft, set, shared,
-  shared_code, square, text_of, try_out, address_of,
+  build_clockwork, everything_saved, news, open_muted, open_with, play, play_moves, saved_draft,
+  set, shared, shared_code, square, text_of, try_out, address_of,
 }
 import ./rules/design { Design }
 import ./rules/draft { Draft }
-import ./rules/examples { clockwork, corridor }
+import ./rules/examples { clockwork, corridor, largest }
 import ./rules/sketch { sketch }
 
 with test_tabs
@@ -163,6 +163,16 @@ test "a gap can be used at move 200, and not after it" {
   for _ in 0..2 { tab.press("z") }
   tab.click(use_gap)
   expect request_and_par(tab) == "both the same age | It can be shared, with par 200."
+}
+
+test "the largest draft takes the widest gap from the longest route" {
+  set_time_limit(120s)
+  tab = open_with(largest())
+  set(tab, "Castor older by", "0")
+  tab.click("Try it")
+  play_moves(tab, largest().solution)
+  tab.click(use_gap)
+  expect text_of(tab, ".tally") == "Move 200" and shared(tab) == largest()
 }
 
 test "on a phone, using a gap leaves every start as it was built" {
