@@ -69,36 +69,34 @@ A field makes its edit at Enter or when it's left, and turns down an entry that'
 
 ## What's proved
 
-These hold for every world and move, and not just in the twelve puzzles.
+These hold for every puzzle and move, and not just for the twelve.
 
 - **Rates.** A square's rate is exactly what the first rule above gives, and adding a star never speeds time up.
 - **Clocks.** In a move, every twin, star and machine gains exactly the rate of its square. None runs backward.
-- **Machines.** A move changes nothing about a machine but its clock. By that clock, a gate is shut and then open for its set times, a shuttle goes to the end of its track and back, and a tree is ripe from its set tick on. Each does nothing until its countdown runs out, and acts at that tick of its clock. (One move can take the clock past that tick, and right over a gate's opening.) A shuttle that counts as outbound next goes outward, and otherwise back.
-- **Which moves are allowed.** Before the reunion, a move is accepted if and only if it steps onto deck or a shuttle, not into a shut gate, and any star there can be pushed. That takes bare deck beyond it, and a strong twin for a neutron star. A refusal's reason is a true one, and a refused move changes nothing.
-- **What a move shifts.** It shifts one twin by one square, and only the star that he pushes. A twin who is then on a shuttle ends where that shuttle does, whether or not he was the one who moved. Nobody who was on the deck or a shuttle is left in empty space.
-- **Stars.** If each star is on the deck with its square to itself, a move keeps it so, as long as no shuttle flies over the deck.
-- **Fruit.** Either twin is strong after a move if and only if he already was, or he spent it under a tree that's ripe by its end.
+- **Machines.** A move changes nothing about a machine but its clock. By that clock, a gate is shut and then open for its set times, a shuttle goes to the end of its track and back, and a tree is ripe from its set tick on. Each acts just when its countdown runs out. One move can take a clock past that tick, and even right over a gate's opening.
+- **Which moves are allowed.** Before the reunion, a move is accepted if and only if it steps onto deck or a shuttle, not into a shut gate, and any star there can be pushed. A push needs bare deck beyond the star, and a strong twin if it's a neutron star. A refusal's reason is a true one, and a refused move changes nothing.
+- **What a move shifts.** One twin steps one square, and no star shifts but the one that he pushes. A twin who is then on a shuttle goes where it goes, whether or not he was the one who stepped. Nobody is left in empty space.
+- **Stars.** From a sound start, each star stays on the deck, with its square to itself.
+- **Fruit.** A twin is strong after a move if and only if he already was, or he spent it under a tree that's ripe by its end.
 - **Reunions.** It's a reunion if and only if the twins share a square with the requested gap. No move is accepted after one.
-- **The record** behind the chart gains each move, whether it was a push, and the twins' true ages. It keeps the earlier ones.
-- **Scores.** Recording a score leaves the lower of it and the puzzle's old best, and changes no other puzzle's. The page records one only at a reunion. Forgetting a score changes no other, and the page only does so after a yes to a question. No two designs are saved under one key, nor any under the key of one of the twelve.
-- **Hints.** The search skips a world whose fingerprint it has seen. Two worlds of a puzzle that share a fingerprint allow the same moves, are both reunions or both not, and still share one after a move. So skipping loses no route.
-- **Soundness.** Each fault is reported if and only if the draft breaks that rule. A sound start has its twins on deck and its stars alone, and no shuttle of it ever flies over the deck, which is what the laws above need.
-- **Made puzzles.** One can only come from a check, or take the title of another that did. What passes is sound, is within the limits, and has a solution of 1 to 200 lawful moves that ends at its first reunion.
-- **Links.** A checked puzzle's code opens that same puzzle, with its title and solution. No other code opens it.
-- **The draft.** An edit by a tool or a number withdraws the solution just when it changes the design. The route to a trial's reunion is only kept for the design that it solved, and never lengthens par.
-- **Using a gap.** The new draft differs only in its gap and its solution, which is the played route as far as its first reunion at that gap. It's sound, and that solution solves it. A gap that a route reaches on a sound draft is refused if and only if it's beyond 99, the route has over 200 moves, or the twins start together at it. The page's function for it saves nothing except through the one that replaces the draft.
-- **My puzzles.** Adding a puzzle that's listed already adds no row, keeps its first title and the lower par, and changes no other row. Any other is added at the end.
+- **The chart's record** gains each move, whether it was a push, and the twins' true ages. It keeps the earlier ones.
+- **Scores.** A score is only recorded at a reunion, and leaves the lower of it and the old best. One is only forgotten after a yes to a question. Neither changes another puzzle's score. No two made puzzles are saved under one name, nor any under the name of one of the twelve.
+- **Hints.** The search skips a position that's like one it has seen, and that loses no route: the same moves lead to a reunion from both.
+- **Soundness.** A draft is found sound if and only if it keeps every rule for a sound draft. Telling where the board ends, for a shuttle's track, is only tested. So is which faults are listed and which squares are marked.
+- **Made puzzles.** Every puzzle that's shared, or opened from a link, is sound and within the limits. Its solution has 1 to 200 lawful moves, and ends at its first reunion.
+- **Links.** The code after a link's `#` opens exactly the puzzle, title and solution that were shared.
+- **The draft.** An edit by a tool or a number withdraws the solution if and only if it changes the puzzle. Solving it again never lengthens par.
+- **Using a gap.** The new draft differs only in its gap and its solution, which is the played route as far as its first reunion at that gap. The draft is sound, and that solution solves it. A gap that was reached is refused if and only if it's beyond 99, the route has over 200 moves, or the twins start together at it.
+- **My puzzles.** Adding a puzzle that's found in the list adds no row, keeps its first title and the lower par, and changes no other row. Any other is added at the end. Finding it is only tested, so it isn't proved that a puzzle is listed just once.
 
 ### Where the proofs stop
 
-- They say nothing about a call that panics. Overflow, indexes and the ranges of types are checked at run time wherever they aren't proved, and a failed check undoes that key press or click.
-- They're about values, and none says what's drawn, or that a key or a click asks for the right move.
-- That the page records a score only at a reunion rests on Stet's experimental model of a page. That it passes the right puzzle and number of moves is only tested. So is that it keeps the saved scores, since no claim stops it from replacing them all.
-- Saving and restoring an attempt is only tested, though the restored moves go through the proved rules.
-- That a move or a removal leaves other puzzles' attempts alone is only tested. So is that the page uses the right puzzle's key, and shares the draft that it shows.
-- That every value up to a limit is accepted is only tested, as are what each tool does, which squares are marked, and undoing, renaming or replacing the draft.
-- That one undo restores the old gap and solution is only tested. So are that the page uses the trial's own gap and moves, that it offers this only in a trial, and which reason it gives for a refusal.
-- The search's own loop, and the choice of a hint from the known routes, are only tested.
+- **Panics.** The proofs say nothing about a call that panics. Overflow, indexes and the ranges of types are checked at run time wherever they aren't proved, and a failed check undoes that key press or click.
+- **The page.** The proofs are about the rules. That the page gives those the right puzzle, moves and gap, and draws their answers, is only tested. So is that it shares the draft that it shows, and puts a link's whole code in the address and reads it back. The two proofs of when a score is recorded or forgotten rest on Stet's experimental model of a page.
+- **Saving.** That scores, attempts, the draft and My puzzles are saved and come back is only tested, though restored moves and solutions go through the proved rules again. So is that playing, removing a puzzle or using a gap leaves the other saved work alone. The compiler does check that using a gap saves nothing except by replacing the draft, but not what that replacement writes.
+- **Undo** is only tested, in a game and in the workshop. That includes bringing back the old gap and its solution in one step.
+- **The workshop.** What each tool does is only tested, as are renaming or replacing the draft, and that every value up to a limit is accepted. So are that only a trial offers "Use this gap", and which reason it gives for a refusal.
+- **Hints.** The rest of the search, and the choice of which move to suggest, are only tested.
 
 ## What's only tested
 
