@@ -15,11 +15,6 @@ The browser keeps your draft, My puzzles, your best scores, which puzzle is open
 
 It's HTML and SVG, written in Stet. Stet's pages are experimental, and this one has only been tried in Chromium.
 
-## Open questions
-
-- **What if the twins had already met at the gap that's being used?** No move can follow a reunion, so the whole route can't be the solution. The gap is used, and the solution and the trial end at that first meeting. The page says so beside the button.
-- **Should such a meeting rescue a trial that has passed 200 moves?** It doesn't. The maker can undo back to it.
-
 ## The rules
 
 - A square's rate is 4, less the pull of each star, and never below 0. A star's pull is its mass (3, 4 or 5) less its distance in steps, and never below 0.
@@ -41,7 +36,7 @@ These must always hold:
 - Using a gap changes nothing in the draft but its gap and its solution, and one undo restores both.
 - Using a gap changes no score, no saved attempt and nothing in My puzzles.
 
-**Building.** There's one draft, which every tab shares and which outlasts a reload. It starts blank, or as a copy of any puzzle's start and title. Every edit can be undone, until a reload or an edit in another tab. A reload in the workshop stays there, and a new tab shows the last puzzle that was played.
+**Building.** There's one draft, which every tab shares and which outlasts a reload. It starts blank, or as a copy of any puzzle's start and title. Replacing it doesn't ask first. Every edit can be undone, until a reload or an edit in another tab. A reload in the workshop stays there. A new tab, or a reload outside the workshop, shows the puzzle that was last opened in any tab.
 
 | The maker sets | From | To |
 |-|-|-|
@@ -59,9 +54,9 @@ A field makes its edit at Enter or when it's left, and turns down an entry that'
 
 **A sound draft** has both twins, and every star, gate and tree, on deck. Only the twins share a square. Each shuttle's track is inside the board, over empty space and clear of other tracks. It doesn't start at a reunion. An unsound draft can't be tried, and the page says what's wrong and marks the squares.
 
-**Trying it** has no hints, score or saved attempt. A reunion within 200 moves lets the draft be shared, and the shortest is its par. Any edit but the title's withdraws that solution, and undoing the edit restores it. Something that leaves the draft as it was isn't an edit.
+**Trying it** has no hints, score or saved attempt, and leaving a trial doesn't ask first. A reunion within 200 moves lets the draft be shared, and the shortest is its par. Any edit but the title's withdraws that solution, and undoing the edit restores it. Something that leaves the draft as it was isn't an edit.
 
-**Using a gap.** When a trial's moves leave the twins on one square at another gap than the requested one, "Use this gap" or G makes it the draft's gap, and those moves its solution. That's one edit. The trial shows its reunion, and asks for the new gap from then on. Its own Undo goes back through those moves, but not to a route that was started over from. A gap can't be used if it's beyond 99, if the trial has passed 200 moves, or if the twins start together at that gap, which would be unsound. Then the button is dimmed, and a sentence beside it says why.
+**Using a gap.** When a trial's moves leave the twins on one square at another gap than the requested one, "Use this gap" or G makes it the draft's gap, and those moves its solution. That's one edit. The trial shows its reunion, and asks for the new gap from then on. Its own Undo goes back through those moves, but not to a route that was started over from. A gap can't be used if it's beyond 99, if the trial has passed 200 moves, or if the twins start together at that gap, which would be unsound. Then the button is dimmed, and a sentence beside it says why. If the twins met at the used gap earlier in the route, the solution and the trial end at that first meeting, and the page says so beside the button. Such a meeting doesn't rescue a trial that has passed 200 moves.
 
 **A link** holds the puzzle and its solution after the `#`, so no server sees it. Opening one adds the puzzle to My puzzles, opens it and clears the address, so a reload shows whichever puzzle was last open. A link that's damaged, breaks a rule or isn't solved by its solution is refused, and changes nothing saved.
 
