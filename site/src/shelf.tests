@@ -1,5 +1,5 @@
 import json
-import test_tabs { BrowserTab, css }
+import test_tabs { BrowserTab, css, in_row, open_blank_tab }
 import ./helpers { address_of, new_draft, open_muted, play, text_of }
 import ./rules/draft { Draft }
 import ./rules/examples { corridor }
@@ -96,4 +96,115 @@ test "scores and attempts from before the workshop stay" {
   play(tab, "rrll")
   tab.click("Puzzle 2")
   expect text_of(tab, ".tally") == "Move 1 · par 6 · best 8"
+}
+
+// A browser tells a tab of another's saves a moment late, but a test's tabs hear at once. So each
+// of these has a browser to itself, and hears of the others' saves only at `catch_up`.
+data Crowd { tabs: List<BrowserTab> = [], saves: Map<Text, Text> = Map() }
+
+fn Crowd.new_tab(edit self, address: Str) -> BrowserTab {
+  tab = open_blank_tab(browser: "tab {@tabs.size}")
+  for key, text in @saves { tab.store(:local, key, text) }
+  tab.visit(address)
+  @tabs.push(tab)
+  tab
+}
+
+fn saves_of(tab: BrowserTab) -> Map<Text, Text> {
+  Map.of(tab.stored_keys(:local), key => (key, tab.stored(:local, key) else panic("it's listed")))
+}
+
+fn changed_keys(before: Map<Text, Text>, after: Map<Text, Text>) -> Set<Text> {
+  Set.of((before.keys() + after.keys()).filter(key => before.get(key) != after.get(key)))
+}
+
+// If two tabs have saved under one key, the later tab wins. What a tab hears may make it save
+// again.
+fn Crowd.catch_up(edit self) {
+  while @tabs.any(tab => saves_of(tab) != @saves) {
+    before = copy @saves
+    for own in @tabs.map(saves_of) {
+      for key in changed_keys(before, own) {
+        if own.get(key) is some(text) { @saves[key] = text } else { _ = @saves.swap_remove(key) }
+      }
+    }
+
+    for tab in @tabs {
+      for key in changed_keys(saves_of(tab), @saves) { tab.store(:local, key, @saves.get(key)) }
+    }
+  }
+}
+
+// `corridor_at_length` is the same puzzle as `corridor`.
+table Sent           | title: Str | gap: Int | letters: Str {
+  corridor           | "Corridor" | 1        | "rrll"
+  corridor_at_length | "Corridor" | 1        | "rlrrll"
+  hall               | "Hall"     | 2        | "rrRR"
+  passage            | "Passage"  | 4        | "rrrlll"
+}
+
+fn Sent.address(self) -> Text { address_of(corridor(@letters, title: @title, gap: @gap)) }
+
+fn titles_in(tab: BrowserTab) -> List<Text> {
+  tab.click("My puzzles")
+  titles = tab.texts(css(".mine strong"))
+  tab.click("Close")
+  titles
+}
+
+fn remove_titled(tab: BrowserTab, title: Str) {
+  tab.click("My puzzles")
+  tab.click(in_row(title, "Remove"))
+  tab.click("Remove it")
+  tab.click("Close")
+}
+
+test "links that are opened at the same moment are all shown and all kept" {
+  var crowd = Crowd {}
+  for sent in [Sent.corridor, :hall, :passage] { _ = crowd.new_tab(sent.address()) }
+  crowd.catch_up()
+  expect crowd.tabs.map(tab => text_of(tab, "main h2, .tally"))
+    == ["Corridor | Move 0 · par 4", "Hall | Move 0 · par 4", "Passage | Move 0 · par 6"]
+
+  newest = crowd.new_tab("/")
+  for tab in crowd.tabs {
+    expect titles_in(tab).sorted() == ["Corridor", "Hall", "Passage"]
+  }
+
+  remove_titled(newest, "Hall")
+  crowd.catch_up()
+  for tab in crowd.tabs {
+    expect titles_in(tab).sorted() == ["Corridor", "Passage"]
+    tab.reload()
+    expect titles_in(tab).sorted() == ["Corridor", "Passage"]
+  }
+}
+
+// The page used to save the whole list under one key. It has Hall with a best of 4, and then
+// Corridor at move 2.
+fn crowd_with_an_old_list() -> Crowd {
+  (hall, second) = (corridor("rrRR", title: "Hall", gap: 2), corridor("rrll"))
+  (hall_key, second_key) = (collection.key(hall.design), collection.key(second.design))
+  var saves = Map<Text, Text>()
+  saves["twins-out-of-step-made"] =
+    json.fill(`{"codes":[?,?]}`, link.encode(hall), link.encode(second))
+  saves["twins-out-of-step"] =
+    "\{\"fewest_moves\":\{\"{hall_key}\":4},\"last_opened\":\"{second_key}\"}"
+  saves["twins-out-of-step-attempts"] = "\{\"{second_key}\":{json.encode(second.solution[..2])}}"
+  Crowd { saves }
+}
+
+test "an old list keeps its order, scores and attempts as one link is opened twice at once" {
+  var crowd = crowd_with_an_old_list()
+  for _ in 0..2 { _ = crowd.new_tab(Sent.passage.address()) }
+  crowd.catch_up()
+  for tab in crowd.tabs {
+    expect text_of(tab, "main h2") == "Passage"
+    tab.click("My puzzles")
+    expect text_of(tab, ".mine strong, .mine .standing")
+      == "Hall | par 4 · best 4 | Corridor | par 4 | Passage | par 6"
+
+    tab.click(in_row("Corridor", "Open"))
+    expect text_of(tab, "main h2, .tally") == "Corridor | Move 2 · par 4"
+  }
 }
