@@ -208,3 +208,68 @@ test "an old list keeps its order, scores and attempts as one link is opened twi
     expect text_of(tab, "main h2, .tally") == "Corridor | Move 2 · par 4"
   }
 }
+
+// Links may load at any time, but the player only does one thing at a time.
+type Deed = nothing | remove(Sent) | solve_the_first
+type Links = List<Sent> where it.size <= 3
+data Instant { deed: Deed, links: Links }
+type Instants = List<Instant> where it.size <= 3
+
+// `since` is the instant at which a puzzle joined the list.
+data Listing { par: Int, since: Int }
+
+test "whatever tabs do at the same moment, no puzzle or score is lost or listed twice" (
+  instants: Instants,
+) {
+  set_time_limit(10m)
+  var crowd = crowd_with_an_old_list(), model = Map<Text, Listing>(), is_solved = false
+  model["Hall"] = Listing { par: 4, since: -2 }
+  model["Corridor"] = Listing { par: 4, since: -1 }
+  player = crowd.new_tab("/")
+  player.click("Sound")
+  for now, instant in instants {
+    match instant.deed {
+      :remove(sent)
+          if model.has(sent.title) and instant.links.all(it => it.title != sent.title) => {
+        remove_titled(player, sent.title)
+        _ = model.swap_remove(sent.title)
+      }
+      :solve_the_first => {
+        player.click("Puzzle 1")
+        player.press("r")
+        play(player, "rrll")
+        is_solved = true
+      }
+      else => {}
+    }
+
+    opened = instant.links.map(sent => crowd.new_tab(sent.address()))
+    crowd.catch_up()
+    for i, sent in instant.links {
+      expect text_of(opened[i], "main h2") == sent.title
+      edit listing = model.get_or_insert(sent.title, Listing { par: sent.letters.size, since: now })
+      listing.par = min(listing.par, sent.letters.size)
+    }
+
+    titles = titles_in(player)
+    expect titles.sorted() == model.keys().sorted()
+    expect titles == titles.sorted_by(title => model[title].since)
+    for tab in opened { expect titles_in(tab) == titles }
+  }
+
+  player.reload()
+  expect player.count(css("nav .at_par")) == Int(is_solved)
+  player.click("My puzzles")
+  expect player.texts(css(".mine .standing")).map(it => "{it.first_bytes(5)}")
+    == player.texts(css(".mine strong")).map(title => "par {model[title].par}")
+}
+
+test "a link that loads as another tab reaches a reunion doesn't cost that its score" {
+  var crowd = Crowd {}
+  player = crowd.new_tab("/")
+  player.click("Sound")
+  play(player, "rrll")
+  _ = crowd.new_tab(Sent.hall.address())
+  crowd.catch_up()
+  expect text_of(player, ".tally") == "Move 4 · par 4 · best 4"
+}
