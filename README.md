@@ -32,6 +32,7 @@ These must always hold:
 
 - Every puzzle that can be shared, or opened from a link, is sound and can be solved in its par.
 - A link opens exactly the puzzle that its maker solved.
+- While the browser can save, a good link's puzzle stays in My puzzles, listed once, until it's removed, whatever other tabs are doing.
 - Nothing done to one puzzle, or to the draft, changes another's score or attempt.
 - Using a gap changes nothing in the draft but its gap and its solution, and one undo restores both.
 - Using a gap changes no score, no saved attempt and nothing in My puzzles.
@@ -60,7 +61,7 @@ A field makes its edit at Enter or when it's left, and turns down an entry that'
 
 **A link** holds the puzzle and its solution after the `#`, so no server sees it. Opening one adds the puzzle to My puzzles, opens it and clears the address, so a reload shows whichever puzzle was last open. A link that's damaged, breaks a rule or isn't solved by its solution is refused, and changes nothing saved.
 
-**My puzzles** lists a puzzle once, with its first title and its shortest solution. Links are the same puzzle if they differ only in those, and the order in which pieces were placed makes no difference. Each has its own score and attempt, which go when it's removed. Removing the open one shows puzzle 1. Beating par doesn't change par, and hints keep to the maker's solution until the player leaves it. A made puzzle never counts as one of the twelve.
+**My puzzles** lists a puzzle once, with its first title and its shortest solution. Links are the same puzzle if they differ only in those, and the order in which pieces were placed makes no difference. The oldest comes first, and links that are opened at the same moment may be in any order. Each has its own score and attempt, which go when it's removed. Removing the open one shows puzzle 1. Beating par doesn't change par, and hints keep to the maker's solution until the player leaves it. A made puzzle never counts as one of the twelve.
 
 ## What's proved
 
@@ -82,13 +83,13 @@ These hold for every puzzle and move, and not just for the twelve.
 - **Links.** The code after a link's `#` opens exactly the puzzle, title and solution that were shared.
 - **The draft.** An edit by a tool or a number withdraws the solution if and only if it changes the puzzle. Solving it again never lengthens par.
 - **Using a gap.** The new draft differs only in its gap and its solution, which is the played route as far as its first reunion at that gap. The draft is sound, and that solution solves it. A gap that was reached is refused if and only if it's beyond 99, the route has over 200 moves, or the twins start together at it.
-- **My puzzles.** Adding a puzzle that's found in the list adds no row, keeps its first title and the lower par, and changes no other row. Any other is added at the end. Finding it is only tested, so it isn't proved that a puzzle is listed just once.
+- **My puzzles.** Adding a puzzle that's found in the list adds no row, keeps its first title and the lower par, and changes no other row. Any other is added at the end. The list that's worked out from the saved links has each of their puzzles exactly once, and no other.
 
 ### Where the proofs stop
 
 - **Panics.** The proofs say nothing about a call that panics. Overflow, indexes and the ranges of types are checked at run time wherever they aren't proved, and a failed check undoes that key press or click.
 - **The page.** The proofs are about the rules. That the page gives those the right puzzle, moves and gap, and draws their answers, is only tested. So is that it shares the draft that it shows, and puts a link's whole code in the address and reads it back. The two proofs of when a score is recorded or forgotten rest on Stet's experimental model of a page.
-- **Saving.** That scores, attempts, the draft and My puzzles are saved and come back is only tested, though restored moves and solutions go through the proved rules again. So is that playing, removing a puzzle or using a gap leaves the other saved work alone. The compiler does check that using a gap saves nothing except by replacing the draft, but not what that replacement writes.
+- **Saving.** That scores, attempts, the draft and My puzzles are saved and come back is only tested, with several tabs at once too, though restored moves and solutions go through the proved rules again. So is that playing, removing a puzzle or using a gap leaves the other saved work alone. The compiler does check that using a gap saves nothing except by replacing the draft, but not what that replacement writes.
 - **Undo** is only tested, in a game and in the workshop. That includes bringing back the old gap and its solution in one step.
 - **The workshop.** What each tool does is only tested, as are renaming or replacing the draft, and that every value up to a limit is accepted. So are that only a trial offers "Use this gap", and which reason it gives for a refusal.
 - **Hints.** The rest of the search, and the choice of which move to suggest, are only tested.
@@ -98,7 +99,7 @@ These hold for every puzzle and move, and not just for the twelve.
 - **The puzzles.** Each can be solved in its par and in no fewer moves, which a test finds by trying every shorter route. Each starts with its stars alone on the deck, and keeps its shuttles off the deck and off each other's tracks.
 - **What the page shows.** At every move of each solution and of two detours, page tests read back the board, the timetable and the twins' cards, and compare them with the proved rules. They read the chart at the end of each. Others compare with answers worked out by hand.
 - **Playing.** Generated runs of moves, undo, redo, starting over, changing puzzle, reloading and moves in a second tab are compared with a plain model, scores and saved attempts included. Clicks, damaged saves, full storage and the layout on a phone have examples.
-- **The workshop and links.** Page tests build, try, share, open and remove puzzles, use a trial's gap, and compare with figures worked out by hand. They cover the mouse, a finger, the keyboard, two tabs, refused links, and the largest draft on a phone. Generated runs check that three puzzles of one title keep their own scores and attempts. One link is cut and changed at every character, and one is written out, so that links already sent go on opening.
+- **The workshop and links.** Page tests build, try, share, open and remove puzzles, use a trial's gap, and compare with figures worked out by hand. They cover the mouse, a finger, the keyboard, two tabs, refused links, and the largest draft on a phone. Generated runs check that three puzzles of one title keep their own scores and attempts, and that links which load at the same moment cost no puzzle or score. One link is cut and changed at every character, and one is written out, so that links already sent go on opening.
 - **Hints.** Routes that are found after random wandering are lawful and end in a reunion. Page tests follow the hints to the end in three puzzles. In two, generated runs check that moves which were undone don't make that way longer. The search is limited, so "No way turned up" doesn't mean that there is none. Expect it early in the last puzzle, where the hint then says how far to undo, or keeps to your own earlier moves if a way was found from them.
 
 How the sound sounds isn't checked at all, and nor are the colors, the animation or the shapes of the pieces.

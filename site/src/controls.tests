@@ -1,8 +1,8 @@
 import json
 import test_tabs { BrowserTab, css, open_tab, wait }
 import ./helpers {
-  build_clockwork, everything_saved, news, open_muted, open_with, play, play_moves, saved_draft,
-  set, shared, shared_code, square, text_of, try_out, address_of,
+  all_but_the_draft, build_clockwork, everything_saved, news, open_muted, open_with, play,
+  play_moves, saved_draft, set, shared, shared_code, square, text_of, try_out, address_of,
 }
 import ./rules/design { Design }
 import ./rules/draft { Draft }
@@ -209,12 +209,12 @@ test "only a trial offers its gap, and using it touches no other puzzle" {
   tab.press("g")
   expect not tab.is_visible(use_gap) and saved_draft(tab) == corridor("")
 
-  before = everything_saved(tab)
+  before = all_but_the_draft(tab)
   tab.click("Workshop")
   tab.click("Try it")
   play(tab, "rrRR")
   tab.click(use_gap)
-  expect shared(tab) == corridor("rrRR", gap: 2) and everything_saved(tab)[..3] == before[..3]
+  expect shared(tab) == corridor("rrRR", gap: 2) and all_but_the_draft(tab) == before
   tab.click("Puzzle 1")
   expect text_of(tab, ".tally") == "Move 2 · par 4 · best 4"
   tab.click("My puzzles")

@@ -23,6 +23,10 @@ const made_story =
 
 live saved = storage.slot("twins-out-of-step", Progress())
 
+// A link saves this as it loads, which mustn't undo a score that another tab is saving just then.
+live saved_choice = storage.slot("twins-out-of-step-opened", "")
+live last_opened = @saved_choice.found else @saved.value.last_opened
+
 // The moves of each puzzle's unfinished attempt, by its key. They're kept apart from the scores,
 // so that a save at every move can't put those at risk.
 live saved_routes = storage.slot(
@@ -37,7 +41,7 @@ pub type Source = original(Int) | made(Made) | trial(World)
 // What would come of using the gap that a trial has reached.
 pub type GapOffer = usable(Made) | unusable(Obstacle)
 
-pub var source = source_for(@saved.value.last_opened)
+pub var source = source_for(@last_opened)
 
 // The list may learn a shorter solution while a made puzzle is open.
 pub live puzzle: Puzzle = match @source {
@@ -117,7 +121,7 @@ pub fn open_made(chosen: Made) { switch_to(:made(chosen)) }
 
 pub fn open_workshop() {
   bench.set_open(true)
-  @source = source_for(@saved.value.last_opened)
+  @source = source_for(@last_opened)
   resume()
 }
 
@@ -151,8 +155,7 @@ fn switch_to(take chosen: Source) {
   @source = chosen
   resume()
 
-  opened = copy @key else return
-  @saved.change(it => it.last_opened = copy opened)
+  if @key is some(opened) { @saved_choice.set(opened) }
 }
 
 pub fn remove(unwanted: Made) {

@@ -28,8 +28,13 @@ pub fn open_link(draft: Draft) -> BrowserTab {
   tab
 }
 
-pub fn everything_saved(tab: BrowserTab) -> List<Text?> {
-  ["", "-attempts", "-made", "-draft"].map(slot => tab.stored(:local, "twins-out-of-step{slot}"))
+// Each key with its value.
+pub fn everything_saved(tab: BrowserTab) -> Map<Text, Text> {
+  Map.of(tab.stored_keys(:local), key => (key, tab.stored(:local, key) else panic("it's listed")))
+}
+
+pub fn all_but_the_draft(tab: BrowserTab) -> Map<Text, Text> {
+  everything_saved(tab).filter((key, _) => key != "twins-out-of-step-draft")
 }
 
 pub fn open_workshop() -> BrowserTab {

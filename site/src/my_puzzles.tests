@@ -81,5 +81,5 @@ test "every tab leaves a puzzle that's removed, and nothing of it stays saved" {
   second.click("My puzzles")
   remove(second, 1)
   for tab in [first, second] { expect text_of(tab, "main h2") == "The Twin Paradox" }
-  expect not everything_saved(first).any(it => (it else "").contains("#"))
+  expect not everything_saved(first).any((key, text) => key.contains("/") or text.contains("#"))
 }

@@ -96,6 +96,7 @@ test "two tabs play their own puzzles, and keep each other's scores" {
 test "a save that makes no sense opens the first puzzle" {
   tab = open_puzzle(2)
   tab.store(:local, "twins-out-of-step", each("nonsense", `{"last_opened":"Gone"}`))
+  tab.store(:local, "twins-out-of-step-opened", each(none, some("nonsense"), some(`"Gone"`)))
   tab.reload()
   expect text_of(tab, "main h2") == "The Twin Paradox"
 }

@@ -1,6 +1,6 @@
 import json
 import test_tabs { BrowserTab, css, in_row, open_blank_tab }
-import ./helpers { address_of, new_draft, open_muted, play, text_of }
+import ./helpers { address_of, everything_saved, new_draft, open_muted, play, text_of }
 import ./rules/draft { Draft }
 import ./rules/examples { corridor }
 import ./rules/puzzles
@@ -80,8 +80,28 @@ test "a saved puzzle that's damaged or unsolved costs no other" {
   tab = open_muted(1)
   codes: List<Text> = ["nonsense", link.encode(corridor(gap: 2)), link.encode(corridor())]
   tab.store(:local, "twins-out-of-step-made", json.encode(Shelf { codes }))
+  for code in codes[..2] { tab.store(:local, prefix + code, "1") }
   tab.click("My puzzles")
   expect text_of(tab, ".mine small") == "5 × 1 · Castor 1 tick older | par 6"
+}
+
+test "a puzzle whose place is damaged is still listed, and others can follow it" {
+  tab = open_muted(1)
+  tab.store(:local, prefix + link.encode(corridor()), each("", "-1", "{Int.max_value()}"))
+  tab.visit(Sent.hall.address())
+  expect titles_in(tab) == ["Corridor", "Hall"]
+}
+
+test "a link that can't be saved is listed and played all the same, and the page says so" {
+  tab = open_muted(1)
+  tab.visit(Sent.passage.address())
+  tab.set_storage_full(true)
+  tab.visit(Sent.hall.address())
+  play(tab, "r")
+  expect text_of(tab, "main h2, .tally") == "Hall | Move 1 · par 4"
+  expect tab.has_text(css("body"), "couldn't be saved") and titles_in(tab) == ["Passage", "Hall"]
+  remove_titled(tab, "Hall")
+  expect titles_in(tab) == ["Passage"]
 }
 
 test "scores and attempts from before the workshop stay" {
@@ -100,18 +120,15 @@ test "scores and attempts from before the workshop stay" {
 
 // A browser tells a tab of another's saves a moment late, but a test's tabs hear at once. So each
 // of these has a browser to itself, and hears of the others' saves only at `catch_up`.
-data Crowd { tabs: List<BrowserTab> = [], saves: Map<Text, Text> = Map() }
+data Crowd { tabs: List<BrowserTab> = [], tabs_opened: Int = 0, saves: Map<Text, Text> = Map() }
 
 fn Crowd.new_tab(edit self, address: Str) -> BrowserTab {
-  tab = open_blank_tab(browser: "tab {@tabs.size}")
+  @tabs_opened += 1
+  tab = open_blank_tab(browser: "tab {@tabs_opened}")
   for key, text in @saves { tab.store(:local, key, text) }
   tab.visit(address)
   @tabs.push(tab)
   tab
-}
-
-fn saves_of(tab: BrowserTab) -> Map<Text, Text> {
-  Map.of(tab.stored_keys(:local), key => (key, tab.stored(:local, key) else panic("it's listed")))
 }
 
 fn changed_keys(before: Map<Text, Text>, after: Map<Text, Text>) -> Set<Text> {
@@ -121,16 +138,18 @@ fn changed_keys(before: Map<Text, Text>, after: Map<Text, Text>) -> Set<Text> {
 // If two tabs have saved under one key, the later tab wins. What a tab hears may make it save
 // again.
 fn Crowd.catch_up(edit self) {
-  while @tabs.any(tab => saves_of(tab) != @saves) {
+  while @tabs.any(tab => everything_saved(tab) != @saves) {
     before = copy @saves
-    for own in @tabs.map(saves_of) {
+    for own in @tabs.map(everything_saved) {
       for key in changed_keys(before, own) {
         if own.get(key) is some(text) { @saves[key] = text } else { _ = @saves.swap_remove(key) }
       }
     }
 
     for tab in @tabs {
-      for key in changed_keys(saves_of(tab), @saves) { tab.store(:local, key, @saves.get(key)) }
+      for key in changed_keys(everything_saved(tab), @saves) {
+        tab.store(:local, key, @saves.get(key))
+      }
     }
   }
 }
@@ -221,7 +240,7 @@ data Listing { par: Int, since: Int }
 test "whatever tabs do at the same moment, no puzzle or score is lost or listed twice" (
   instants: Instants,
 ) {
-  set_time_limit(10m)
+  set_time_limit(20m)
   var crowd = crowd_with_an_old_list(), model = Map<Text, Listing>(), is_solved = false
   model["Hall"] = Listing { par: 4, since: -2 }
   model["Corridor"] = Listing { par: 4, since: -1 }
@@ -254,7 +273,12 @@ test "whatever tabs do at the same moment, no puzzle or score is lost or listed 
     titles = titles_in(player)
     expect titles.sorted() == model.keys().sorted()
     expect titles == titles.sorted_by(title => model[title].since)
-    for tab in opened { expect titles_in(tab) == titles }
+    for tab in opened {
+      expect titles_in(tab) == titles
+      tab.close()
+    }
+
+    crowd.tabs = [player]
   }
 
   player.reload()

@@ -29,6 +29,28 @@ pub fn add(edit listed: List<Made>, puzzle: Made) {
   }
 }
 
+// The list that comes of opening these links in turn.
+pub fn gather(opened: [Made]) -> List<Made> {
+  // None is lost, none is made up, and none is listed twice.
+  claim every it in opened {
+    any row in result {
+      row.draft.design == it.draft.design and row.par() <= it.par()
+    }
+  }
+
+  claim every row in result {
+    any it in opened { row.draft.design == it.draft.design }
+  }
+
+  claim every i in 0..result.size {
+    every j in 0..i { result[j].draft.design != result[i].draft.design }
+  }
+
+  var listed = List<Made>()
+  for puzzle in opened { add(edit listed, puzzle) }
+  listed
+}
+
 // What a made puzzle's score and attempt are saved under. It spells out the whole design.
 pub fn key(design: Design) -> Text { "#{link.design_code(design)}" }
 

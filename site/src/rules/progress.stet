@@ -3,7 +3,12 @@
 import json { Json }
 
 // Other files can't write `fewest_moves`. They can only call `record`, or replace the whole value.
-pub type Progress { pub readonly fewest_moves: Map<Text, Int> = Map(), pub last_opened: Text = "" }
+// `last_opened` is only read, from the saves of earlier versions.
+pub type Progress {
+  pub readonly fewest_moves: Map<Text, Int> = Map(),
+  pub readonly last_opened: Text = "",
+}
+
 pub Progress is Json
 
 pub fn Progress.new() -> Progress { Progress {} }

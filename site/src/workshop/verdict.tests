@@ -1,7 +1,7 @@
 import json
 import test_tabs { BrowserTab, css, open_tab, wait }
 import ../helpers {
-  build_clockwork, everything_saved, new_draft, news, open_muted, open_with, open_workshop, place,
+  all_but_the_draft, build_clockwork, new_draft, news, open_muted, open_with, open_workshop, place,
   play, play_clockwork, play_moves, set, shared, shared_code, text_of, try_out,
 }
 import ../rules/design { Design }
@@ -55,7 +55,7 @@ test "a draft is shared once it's solved, and an edit withdraws that until it's 
 test "a trial has no hints, and touches no score or attempt" {
   tab = open_muted(1)
   play(tab, "u")
-  before = everything_saved(tab)
+  before = all_but_the_draft(tab)
   tab.click("Workshop")
   new_draft(tab, "Copy of The Twin Paradox")
   tab.click("Try it")
@@ -69,7 +69,7 @@ test "a trial has no hints, and touches no score or attempt" {
   play(other, "d")
   other.press("z")
   play(tab, "ll")
-  expect text_of(tab, ".tally") == "Move 4" and everything_saved(tab)[..3] == before[..3]
+  expect text_of(tab, ".tally") == "Move 4" and all_but_the_draft(tab) == before
   tab.click("Puzzle 1")
   expect text_of(tab, ".tally") == "Move 1 · par 4"
 }
