@@ -33,11 +33,12 @@ These must always hold:
 - Every puzzle that can be shared, or opened from a link, is sound and can be solved in its par.
 - A link opens exactly the puzzle that its maker solved.
 - While the browser can save, a good link's puzzle stays in My puzzles, listed once, until it's removed, whatever other tabs are doing.
+- Only a reload, or an edit in another tab, takes away a tab's workshop Undo.
 - Nothing done to one puzzle, or to the draft, changes another's score or attempt.
 - Using a gap changes nothing in the draft but its gap and its solution, and one undo restores both.
 - Using a gap changes no score, no saved attempt and nothing in My puzzles.
 
-**Building.** There's one draft, which every tab shares and which outlasts a reload. It starts blank, or as a copy of any puzzle's start and title. Replacing it doesn't ask first. Every edit can be undone, until a reload or an edit in another tab. A reload in the workshop stays there. A new tab, or a reload outside the workshop, shows the puzzle that was last opened in any tab.
+**Building.** There's one draft, which every tab shares and which outlasts a reload. It starts blank, or as a copy of any puzzle's start and title. Replacing it doesn't ask first. Every edit can be undone, until a reload or an edit in another tab. Solving the draft isn't an edit, in any tab. A reload in the workshop stays there. A new tab, or a reload outside the workshop, shows the puzzle that was last opened in any tab.
 
 | The maker sets | From | To |
 |-|-|-|
@@ -81,7 +82,7 @@ These hold for every puzzle and move, and not just for the twelve.
 - **Soundness.** A draft is found sound if and only if it keeps every rule for a sound draft. Telling where the board ends, for a shuttle's track, is only tested. So is which faults are listed and which squares are marked.
 - **Made puzzles.** Every puzzle that's shared, or opened from a link, is sound and within the limits. Its solution has 1 to 200 lawful moves, and ends at its first reunion.
 - **Links.** The code after a link's `#` opens exactly the puzzle, title and solution that were shared.
-- **The draft.** An edit by a tool or a number withdraws the solution if and only if it changes the puzzle. Solving it again never lengthens par.
+- **The draft.** An edit by a tool or a number withdraws the solution if and only if it changes the puzzle. Solving it again never lengthens par. Solving is never taken for an edit, and a change by a tool or a number always is.
 - **Using a gap.** The new draft differs only in its gap and its solution, which is the played route as far as its first reunion at that gap. The draft is sound, and that solution solves it. A gap that was reached is refused if and only if it's beyond 99, the route has over 200 moves, or the twins start together at it.
 - **My puzzles.** Adding a puzzle that's found in the list adds no row, keeps its first title and the lower par, and changes no other row. Any other is added at the end. The list that's worked out from the saved links has each of their puzzles exactly once, and no other.
 
@@ -90,7 +91,7 @@ These hold for every puzzle and move, and not just for the twelve.
 - **Panics.** The proofs say nothing about a call that panics. Overflow, indexes and the ranges of types are checked at run time wherever they aren't proved, and a failed check undoes that key press or click.
 - **The page.** The proofs are about the rules. That the page gives those the right puzzle, moves and gap, and draws their answers, is only tested. So is that it shares the draft that it shows, and puts a link's whole code in the address and reads it back. The two proofs of when a score is recorded or forgotten rest on Stet's experimental model of a page.
 - **Saving.** That scores, attempts, the draft and My puzzles are saved and come back is only tested, with several tabs at once too, though restored moves and solutions go through the proved rules again. So is that playing, removing a puzzle or using a gap leaves the other saved work alone. The compiler does check that using a gap saves nothing except by replacing the draft, but not what that replacement writes.
-- **Undo** is only tested, in a game and in the workshop. That includes bringing back the old gap and its solution in one step.
+- **Undo** is only tested, in a game and in the workshop. That includes bringing back the old gap and its solution in one step, and what ends it in another tab.
 - **The workshop.** What each tool does is only tested, as are renaming or replacing the draft, and that every value up to a limit is accepted. So are that only a trial offers "Use this gap", and which reason it gives for a refusal.
 - **Hints.** The rest of the search, and the choice of which move to suggest, are only tested.
 
@@ -99,7 +100,7 @@ These hold for every puzzle and move, and not just for the twelve.
 - **The puzzles.** Each can be solved in its par and in no fewer moves, which a test finds by trying every shorter route. Each starts with its stars alone on the deck, and keeps its shuttles off the deck and off each other's tracks.
 - **What the page shows.** At every move of each solution and of two detours, page tests read back the board, the timetable and the twins' cards, and compare them with the proved rules. They read the chart at the end of each. Others compare with answers worked out by hand.
 - **Playing.** Generated runs of moves, undo, redo, starting over, changing puzzle, reloading and moves in a second tab are compared with a plain model, scores and saved attempts included. Clicks, damaged saves, full storage and the layout on a phone have examples.
-- **The workshop and links.** Page tests build, try, share, open and remove puzzles, use a trial's gap, and compare with figures worked out by hand. They cover the mouse, a finger, the keyboard, two tabs, refused links, and the largest draft on a phone. Generated runs check that three puzzles of one title keep their own scores and attempts, and that links which load at the same moment cost no puzzle or score. One link is cut and changed at every character, and one is written out, so that links already sent go on opening.
+- **The workshop and links.** Page tests build, try, share, open and remove puzzles, use a trial's gap, and compare with figures worked out by hand. They cover the mouse, a finger, the keyboard, two tabs, refused links, and the largest draft on a phone. Generated runs check that three puzzles of one title keep their own scores and attempts, that links which load at the same moment cost no puzzle or score, and that two tabs' Undo and Redo agree with a plain model. One link is cut and changed at every character, and one is written out, so that links already sent go on opening.
 - **Hints.** Routes that are found after random wandering are lawful and end in a reunion. Page tests follow the hints to the end in three puzzles. In two, generated runs check that moves which were undone don't make that way longer. The search is limited, so "No way turned up" doesn't mean that there is none. Expect it early in the last puzzle, where the hint then says how far to undo, or keeps to your own earlier moves if a way was found from them.
 
 How the sound sounds isn't checked at all, and nor are the colors, the animation or the shapes of the pieces.

@@ -23,10 +23,18 @@ pub fn Draft.is_within_limits(self) -> Bool {
   is_title(@title) and @design.is_within_limits() and @solution.size <= longest_solution
 }
 
+// Finding a solution isn't an edit. Withdrawing one is, as when the draft is replaced by its copy.
+pub fn Draft.was_edited_since(self, earlier: Draft) -> Bool {
+  @title != earlier.title
+    or @design != earlier.design
+    or (@solution.is_empty() and not earlier.solution.is_empty())
+}
+
 // Returns false if the edit would pass a limit, as a seventh star does.
 pub fn Draft.apply(edit self, change: Edit) -> Bool {
   claim @solution == (if @design == old @design { old @solution } else { [] })
   claim @title == old @title
+  claim @was_edited_since(old self) == (self != old self)
   claim if result { @design.is_within_limits() } else { identical(self, old self) }
 
   next = edits.edited(@design, change)
@@ -40,6 +48,7 @@ pub fn Draft.apply(edit self, change: Edit) -> Bool {
 pub fn Draft.offer(edit self, solved: Design, route: [Move]) {
   claim identical(self, Draft { ..old self, solution: @solution })
   claim @solution == old @solution or (solved == @design and @solution == route)
+  claim not @was_edited_since(old self)
   claim if old @solution.size > 0 { 0 < @solution.size <= old @solution.size }
   claim if solved == @design and 1 <= route.size <= 200 { 1 <= @solution.size <= route.size }
 

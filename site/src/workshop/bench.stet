@@ -14,7 +14,7 @@ live saved = storage.slot(
   "twins-out-of-step-draft",
   Draft.blank(),
   from_text: read_saved,
-  on.outside_change: @history.clear(),
+  on.outside_change: catch_up(),
 )
 
 // Each tab remembers for itself whether it's in the workshop.
@@ -28,6 +28,9 @@ pub live shareable: Made? = some(Made.check(@current)) catch _ { none }
 var history = undo.History<Draft>.new(max_steps: Size.largest())
 pub live can_undo = @history.can_undo()
 pub live can_redo = @history.can_redo()
+
+// The draft that `history` leads up to, so that another tab's change can be compared with it.
+var last_seen = @saved.value
 
 pub var tool = Tool.deck
 
@@ -45,6 +48,17 @@ pub var complaint: Text? = none
 fn read_saved(text: Str) -> Draft? {
   found = try json.try_decode<Draft>(text)
   if found.is_within_limits() { found } else { none }
+}
+
+// Undo would erase another tab's edit, but it keeps a solution that was found there.
+fn catch_up() {
+  if @current.was_edited_since(@last_seen) { @history.clear() }
+  @last_seen = @current
+}
+
+fn save(next: Draft) {
+  @last_seen = next
+  @saved.set(next)
 }
 
 pub fn set_open(is_wanted: Bool) {
@@ -79,11 +93,14 @@ pub fn replace_with(next: Draft) {
   @complaint = none
   if next == @current { return }
   @history.record(@current)
-  @saved.set(next)
+  save(next)
 }
 
 // Finding a solution isn't an edit, so there's nothing to undo.
-pub fn offer(solved: Design, route: [Move]) { @saved.change(it => it.offer(solved, route)) }
+pub fn offer(solved: Design, route: [Move]) {
+  @saved.change(it => it.offer(solved, route))
+  catch_up()
+}
 
 pub fn undo_edit() {
   var next = copy @current
@@ -99,5 +116,5 @@ pub fn redo_edit() {
 fn restore(take next: Draft) {
   next.offer(@current.design, @current.solution)
   @complaint = none
-  @saved.set(next)
+  save(next)
 }

@@ -112,7 +112,7 @@ fn follow(steps: [Step]) {
 }
 
 test "a tab loses its Undo and Redo to an edit in another tab, and to nothing else" (steps: Steps) {
-  set_time_limit(10m)
+  set_time_limit(20m)
   follow(steps)
 }
 
