@@ -1,9 +1,11 @@
 import json
 import test_tabs { BrowserTab, css, open_blank_tab }
-import ../helpers { place, saved_draft, text_of }
+import ../helpers { open_with, place, saved_draft, text_of }
 import ../rules/draft { Draft }
+import ../rules/edits { Tool }
 import ../rules/examples { corridor }
 import ../rules/grid { Square }
+import ../rules/sketch { sketch }
 
 with test_tabs
 
@@ -53,4 +55,103 @@ test "a pinch zooms and edits nothing, and one finger still drags" {
   tab.finger_move(drawing, 300.0, 200.0)
   tab.finger_up()
   expect saved_draft(tab).design.decks.squares()[5..] == [1, 2, 3].map(x => Square(x, 2))
+}
+
+// Deck and Space each have something to change in any room of this.
+fn patchwork() -> Draft {
+  start = sketch(
+    """
+      B~.~.~.
+      ~.~.~.~
+      .~o~.~.
+      ~.~.~.~
+      .~.~.~.
+      """,
+    gap: 1,
+  )
+
+  Draft { title: "Patchwork", design: Design.copy_of(start) }
+}
+
+type Column = Int where 0 <= it < 7
+type Row = Int where 0 <= it < 5
+data Spot { x: Column, y: Row }
+
+// Deck and Space are drawn as often as all the other tools together.
+type InHand = deck | space | other(Tool)
+
+// A second finger lands on the board or above it, and before the first or just before that lifts.
+type Upset = nothing | second_finger(is_early: Bool, is_on_board: Bool)
+
+// With no `to`, it's a click or a tap.
+data Gesture { is_touch: Bool, in_hand: InHand, from: Spot, to: Spot?, upset: Upset }
+
+fn Spot.square(self) -> Square { Square(@x, @y) }
+
+fn InHand.tool(self) -> Tool {
+  match self {
+    :deck => :deck
+    :space => :space
+    :other(tool) => tool
+  }
+}
+
+// What the maker meant by it.
+fn Gesture.meaning(self) -> Edit? {
+  (tool, from, to) = (@in_hand.tool(), @from.square(), (@to else @from).square())
+  if @upset is :second_finger(_, _) { return none }
+  if tool is :deck | :space { return :lay(tool == :deck, from, to) }
+
+  // With any other tool, a finger that moves scrolls the page.
+  if @is_touch and from != to { none } else { :use(tool, from) }
+}
+
+fn land_second_finger(tab: BrowserTab, is_on_board: Bool) {
+  if is_on_board {
+    tab.finger_down(drawing, 340.0, 240.0, finger: 2)
+  } else {
+    tab.finger_down(css("main h2"), 10.0, 10.0, finger: 2)
+  }
+}
+
+fn make(tab: BrowserTab, gesture: Gesture) {
+  (x, y) = (F64(gesture.from.x) * 100.0, F64(gesture.from.y) * 100.0)
+  if gesture.upset is :second_finger(true, is_on_board) { land_second_finger(tab, is_on_board) }
+  if gesture.is_touch {
+    tab.finger_down(drawing, x, y)
+  } else {
+    tab.point_at(drawing, x, y)
+    tab.pointer_down()
+  }
+
+  if gesture.to is some(to) {
+    (to_x, to_y) = (F64(to.x) * 100.0, F64(to.y) * 100.0)
+    if gesture.is_touch {
+      tab.finger_move(drawing, to_x, to_y)
+    } else {
+      tab.point_at(drawing, to_x, to_y)
+    }
+  }
+
+  if gesture.upset is :second_finger(false, is_on_board) { land_second_finger(tab, is_on_board) }
+  if gesture.is_touch { tab.finger_up() } else { tab.pointer_up() }
+  if gesture.upset is :second_finger(_, _) { tab.finger_up(finger: 2) }
+}
+
+fn expect_what_was_meant(gesture: Gesture) {
+  tab = if gesture.is_touch { open_on_phone(patchwork()) } else { open_with(patchwork()) }
+  choose(tab, gesture.in_hand.tool().label)
+  make(tab, gesture)
+
+  var meant = patchwork()
+  if gesture.meaning() is some(change) { expect meant.apply(change) }
+  expect saved_draft(tab) == meant
+  if meant != patchwork() { tab.click("Undo") }
+  expect saved_draft(tab) == patchwork() and tab.is_disabled("Undo")
+}
+
+test "a click, drag or touch makes the one edit that was meant, or none" (drawn: Gesture) {
+  set_time_limit(20m)
+  is_touch = drawn.is_touch or drawn.upset is :second_finger(_, _)
+  expect_what_was_meant(Gesture { ..drawn, is_touch })
 }
