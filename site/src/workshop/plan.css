@@ -1,7 +1,7 @@
 .plan { outline: none }
 
-/* A finger lays deck by dragging. With any other tool, it scrolls the page. */
-.plan[data-laying] { touch-action: none }
+/* A finger lays deck by dragging. With any other tool, it scrolls the page. Two always zoom. */
+.plan[data-laying] { touch-action: pinch-zoom }
 
 .space { fill: #ffffff06; stroke: #ffffff1c; stroke-width: 1.5 }
 .target { fill: transparent; cursor: pointer }

@@ -1,4 +1,5 @@
 // The draft's board, on which every square can be built on.
+import browser
 import ../board/board { Badges, Canvas, Machines, PlacedTwin, Stars }
 import ../board/geometry { At }
 import ../board/tile { Tile }
@@ -14,12 +15,21 @@ import ./bench
 pub view Plan() {
   // What a drag will lay when it ends. Until then it's only shown.
   var drag: Edit? = none
+  var is_pinching = false
 
   live is_laying = bench.tool is :deck | :space
   live design = if @drag is some(change) {
     edits.edited(bench.current.design, change)
   } else {
     bench.current.design
+  }
+
+  // A second finger may land anywhere on the page. This hears it before a square does.
+  fn watch_the_page() {
+    document.on_pointerdown(event => {
+      @drag = none
+      @is_pinching = not event.is_primary
+    }, capture: true)
   }
 
   // The square that was pressed hears the whole drag, and its own size is the unit.
@@ -37,6 +47,7 @@ pub view Plan() {
     role="application"
     aria-label="The draft's board"
     tabindex="0"
+    on.mount={watch_the_page()}
     on.keydown.enter.prevent={bench.use_tool(bench.cursor)}
     on.keydown.space.prevent={bench.use_tool(bench.cursor)}
   >
@@ -54,7 +65,9 @@ pub view Plan() {
             data-square="{x},{y}"
             role="presentation"
             on.click={bench.use_tool(square)}
-            on.pointerdown={if @is_laying and event.button == 0 { drag_from(square, event) }}
+            on.pointerdown={
+              if @is_laying and event.button == 0 and not @is_pinching { drag_from(square, event) }
+            }
             on.pointermove={if @drag is not none { drag_from(square, event) }}
             on.pointerup={if @drag.take() is some(change) { bench.apply(change) }}
             on.pointercancel={@drag = none}
