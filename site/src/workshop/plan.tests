@@ -1,6 +1,6 @@
 import json
 import test_tabs { BrowserTab, css, open_blank_tab }
-import ../helpers { open_with, place, saved_draft, text_of }
+import ../helpers { open_with, open_workshop, place, saved_draft, square, text_of }
 import ../rules/draft { Draft }
 import ../rules/edits { Tool }
 import ../rules/examples { corridor }
@@ -55,6 +55,26 @@ test "a pinch zooms and edits nothing, and one finger still drags" {
   tab.finger_move(drawing, 300.0, 200.0)
   tab.finger_up()
   expect saved_draft(tab).design.decks.squares()[5..] == [1, 2, 3].map(x => Square(x, 2))
+}
+
+fn deck_count(tab: BrowserTab) -> Int { saved_draft(tab).design.decks.squares().size }
+fn tool_in_hand(tab: BrowserTab) -> Text { tab.name_of(css(".palette [aria-pressed=true]")) }
+
+test "a drag finishes with the tool that began it, and a key only chooses the next" {
+  (first, key, next, count) = each(("Deck", "c", "Castor", 17), ("Space", "d", "Deck", 5))
+  tab = open_workshop()
+  tab.drag(square(0, 0), square(2, 2))
+  choose(tab, first)
+  tab.point_at(drawing, 100.0, 100.0)
+  tab.pointer_down()
+  tab.point_at(drawing, 400.0, 300.0)
+  tab.press(key)
+  tab.point_at(drawing, 401.0, 300.0)
+  tab.pointer_up()
+  expect deck_count(tab) == count and saved_draft(tab).design.castor is none
+  expect tool_in_hand(tab) == next
+  tab.click("Undo")
+  expect deck_count(tab) == 9
 }
 
 // Deck and Space each have something to change in any room of this.
