@@ -6,6 +6,7 @@ import ../rules/edits { Tool }
 import ../rules/examples { corridor }
 import ../rules/grid { Square }
 import ../rules/sketch { sketch }
+import ./keys
 
 with test_tabs
 
@@ -101,7 +102,11 @@ data Spot { x: Column, y: Row }
 type InHand = deck | space | other(Tool)
 
 // A second finger lands on the board or above it, and before the first or just before that lifts.
-type Upset = nothing | second_finger(is_early: Bool, is_on_board: Bool)
+// A tool's key is pressed before the pointer moves, or after.
+type Upset =
+  | nothing
+  | second_finger(is_early: Bool, is_on_board: Bool)
+  | key(is_early: Bool, next: InHand)
 
 // With no `to`, it's a click or a tap.
 data Gesture { is_touch: Bool, in_hand: InHand, from: Spot, to: Spot?, upset: Upset }
@@ -144,6 +149,7 @@ fn make(tab: BrowserTab, gesture: Gesture) {
     tab.pointer_down()
   }
 
+  if gesture.upset is :key(true, next) { tab.press(keys.key_for(next.tool())) }
   if gesture.to is some(to) {
     (to_x, to_y) = (F64(to.x) * 100.0, F64(to.y) * 100.0)
     if gesture.is_touch {
@@ -153,6 +159,7 @@ fn make(tab: BrowserTab, gesture: Gesture) {
     }
   }
 
+  if gesture.upset is :key(false, next) { tab.press(keys.key_for(next.tool())) }
   if gesture.upset is :second_finger(false, is_on_board) { land_second_finger(tab, is_on_board) }
   if gesture.is_touch { tab.finger_up() } else { tab.pointer_up() }
   if gesture.upset is :second_finger(_, _) { tab.finger_up(finger: 2) }
@@ -162,6 +169,7 @@ fn expect_what_was_meant(gesture: Gesture) {
   tab = if gesture.is_touch { open_on_phone(patchwork()) } else { open_with(patchwork()) }
   choose(tab, gesture.in_hand.tool().label)
   make(tab, gesture)
+  if gesture.upset is :key(_, next) { expect tool_in_hand(tab) == next.tool().label }
 
   var meant = patchwork()
   if gesture.meaning() is some(change) { expect meant.apply(change) }
