@@ -54,7 +54,7 @@ These must always hold:
 
 A field makes its edit at Enter or when it's left, and turns down an entry that's out of range. A star or a machine replaces the one that's on its square. Shrinking the board removes what falls outside it.
 
-**On the board,** a pinch zooms with any tool in hand, and edits nothing. A second finger, wherever it lands, drops the first one's drag.
+**On the board,** a click or a drag finishes with the tool that began it, and a key only chooses the next. A pinch zooms with any tool in hand, and edits nothing. A second finger, wherever it lands, drops the first one's drag.
 
 **A sound draft** has both twins, and every star, gate and tree, on deck. Only the twins share a square. Each shuttle's track is inside the board, over empty space and clear of other tracks. It doesn't start at a reunion. An unsound draft can't be tried, and the page says what's wrong and marks the squares.
 

@@ -19,6 +19,9 @@ pub table Tool | label: Str {
   tree         | "Tree"
 }
 
+// These are the tools that can be dragged.
+pub fn Tool.is_laying(self) -> Bool { self is :deck | :space }
+
 // `lay` fills the rectangle between two corners. The last three set the machine on that square.
 pub type Edit =
   | use(Tool, Square)

@@ -8,6 +8,7 @@ import ../rules/edits { Edit, Tool }
 import ../rules/grid { Direction, Square }
 import ../rules/made { Made }
 import ../rules/moves { Move }
+import ../rules/press { Press }
 import ../rules/soundness
 
 live saved = storage.slot(
@@ -75,9 +76,11 @@ pub fn move_cursor(direction: Direction) {
   if @current.design.is_on_board(next) { @aim = next }
 }
 
-pub fn use_tool(square: Square) {
-  @aim = square
-  apply(:use(@tool, square))
+pub fn use_at_cursor() { finish(Press(@tool, @cursor)) }
+
+pub fn finish(done: Press) {
+  @aim = done.square
+  apply(done.change())
 }
 
 pub fn apply(change: Edit) {

@@ -4,52 +4,75 @@ import ../board/board { Badges, Canvas, Machines, PlacedTwin, Stars }
 import ../board/geometry { At }
 import ../board/tile { Tile }
 import ../rules/design { Design }
-import ../rules/edits { Edit }
+import ../rules/edits
 import ../rules/gravity
 import ../rules/grid { Square }
 import ../rules/machines { Shuttle }
+import ../rules/press { Press }
 import ../rules/soundness
 import ../rules/world { Twin, Who }
 import ./bench
 
 pub view Plan() {
-  // What a drag will lay when it ends. Until then it's only shown.
-  var drag: Edit? = none
+  // Deck that a press will lay is only shown until it ends.
+  var held: Press? = none
+  var holder = 0
   var is_pinching = false
 
-  live is_laying = bench.tool is :deck | :space
-  live design = if @drag is some(change) {
-    edits.edited(bench.current.design, change)
+  // A press that has ended, and will count if the browser calls it a click.
+  var lifted: Press? = none
+
+  live design = if @held is some(press) and press.tool.is_laying() {
+    edits.edited(bench.current.design, press.change())
   } else {
     bench.current.design
+  }
+
+  fn begin(square: Square, event: PointerEvent) {
+    if event.button != 0 or @is_pinching { return }
+    @held = Press(bench.tool, square)
+    @holder = event.id
+  }
+
+  // The square that was pressed hears the whole drag, and its own size is the unit.
+  fn drag(square: Square, event: PointerEvent) {
+    if edit @held is some(press) and event.id == @holder {
+      across = (event.x / event.width).floor().to_int() else 0
+      down = (event.y / event.height).floor().to_int() else 0
+      press.move_to(Square(square.x + across, square.y + down))
+    }
+  }
+
+  fn lift() {
+    press = @held.take() else return
+    if press.tool.is_laying() { bench.finish(press) } else { @lifted = press }
   }
 
   // A second finger may land anywhere on the page. This hears it before a square does.
   fn watch_the_page() {
     document.on_pointerdown(event => {
-      @drag = none
+      @held = none
+      @lifted = none
       @is_pinching = not event.is_primary
     }, capture: true)
-  }
 
-  // The square that was pressed hears the whole drag, and its own size is the unit.
-  fn drag_from(square: Square, event: PointerEvent) {
-    across = (event.x / event.width).floor().to_int() else 0
-    down = (event.y / event.height).floor().to_int() else 0
-    @drag = :lay(bench.tool == :deck, square, Square(square.x + across, square.y + down))
+    // A key's click on a button has no count.
+    document.on_click(event => {
+      if @lifted.take() is some(press) and event.detail > 0 { bench.finish(press) }
+    })
   }
 
   <Canvas
     decks={@design.decks}
     id="plan"
     class="plan"
-    data-laying={if @is_laying { "true" }}
+    data-laying={if bench.tool.is_laying() { "true" }}
     role="application"
     aria-label="The draft's board"
     tabindex="0"
     on.mount={watch_the_page()}
-    on.keydown.enter.prevent={bench.use_tool(bench.cursor)}
-    on.keydown.space.prevent={bench.use_tool(bench.cursor)}
+    on.keydown.enter.prevent={bench.use_at_cursor()}
+    on.keydown.space.prevent={bench.use_at_cursor()}
   >
     <Scenery design={@design}/>
     for y in 0..@design.decks.height() {
@@ -64,13 +87,10 @@ pub view Plan() {
             height="100"
             data-square="{x},{y}"
             role="presentation"
-            on.click={bench.use_tool(square)}
-            on.pointerdown={
-              if @is_laying and event.button == 0 and not @is_pinching { drag_from(square, event) }
-            }
-            on.pointermove={if @drag is not none { drag_from(square, event) }}
-            on.pointerup={if @drag.take() is some(change) { bench.apply(change) }}
-            on.pointercancel={@drag = none}
+            on.pointerdown={begin(square, event)}
+            on.pointermove={drag(square, event)}
+            on.pointerup={lift()}
+            on.pointercancel={@held = none}
           />
         </At>
       }

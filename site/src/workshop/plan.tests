@@ -2,7 +2,7 @@ import json
 import test_tabs { BrowserTab, css, open_blank_tab }
 import ../helpers { open_with, open_workshop, place, saved_draft, square, text_of }
 import ../rules/draft { Draft }
-import ../rules/edits { Tool }
+import ../rules/edits { Edit, Tool }
 import ../rules/examples { corridor }
 import ../rules/grid { Square }
 import ../rules/sketch { sketch }
