@@ -78,6 +78,48 @@ test "a drag finishes with the tool that began it, and a key only chooses the ne
   expect deck_count(tab) == 9
 }
 
+// Presses a share of the way across a square. The slip is a pixel of the window, since the board
+// may move.
+fn click_with_a_slip(tab: BrowserTab, target: Square, across: F64 = 0.5) {
+  box = tab.bounding_box(css(".target[data-square='{target.x},{target.y}']"))
+  page = tab.bounding_box(css("html"))
+  (x, y) = (box.x - page.x + across * box.width, box.y - page.y + box.height / 2.0)
+  tab.point_at(css("html"), x, y)
+  tab.pointer_down()
+  tab.point_at(css("html"), x + 1.0, y)
+  tab.pointer_up()
+}
+
+fn size_and_deck(tab: BrowserTab) -> (Int, Int, List<Square>) {
+  decks = saved_draft(tab).design.decks
+  (decks.width(), decks.height(), decks.squares())
+}
+
+test "a click that ends an entry resizes the board, and lays only the square that was pressed" {
+  (field, typed, columns, rows) = each(("Columns", "10", 10, 5), ("Rows", "8", 7, 8))
+  tab = open_workshop()
+  tab.type(field, typed)
+  click_with_a_slip(tab, Square(5, 2), across: each(0.5, 0.995))
+  expect size_and_deck(tab) == (columns, rows, [Square(5, 2)])
+  tab.click("Undo")
+  expect size_and_deck(tab) == (columns, rows, [])
+  tab.click("Undo")
+  expect saved_draft(tab) == Draft.blank()
+}
+
+test "a click on a square that its own resize removes does nothing more" {
+  tab = open_workshop()
+  choose(tab, each("Deck", "Castor"))
+  tab.type("Columns", "3")
+  click_with_a_slip(tab, Square(5, 2))
+  expect size_and_deck(tab) == (3, 5, []) and tab.count(css(".complaint")) == 0
+
+  // Nor does the press linger, to be shown under the mouse once the square is back.
+  tab.click("Undo")
+  tab.hover(square(1, 1))
+  expect saved_draft(tab) == Draft.blank() and tab.count(css(".board .tile")) == 0
+}
+
 // Deck and Space each have something to change in any room of this.
 fn patchwork() -> Draft {
   start = sketch(
