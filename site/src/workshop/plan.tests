@@ -138,17 +138,21 @@ fn patchwork() -> Draft {
 
 type Column = Int where 0 <= it < 7
 type Row = Int where 0 <= it < 5
+type Columns = Int where 1 <= it <= 10
+type Rows = Int where 1 <= it <= 8
 data Spot { x: Column, y: Row }
 
 // Deck and Space are drawn as often as all the other tools together.
 type InHand = deck | space | other(Tool)
 
 // A second finger lands on the board or above it, and before the first or just before that lifts.
-// A tool's key is pressed before the pointer moves, or after.
+// A tool's key is pressed before the pointer moves, or after. A size is typed without Enter.
 type Upset =
   | nothing
   | second_finger(is_early: Bool, is_on_board: Bool)
   | key(is_early: Bool, next: InHand)
+  | columns(Columns)
+  | rows(Rows)
 
 // With no `to`, it's a click or a tap.
 data Gesture { is_touch: Bool, in_hand: InHand, from: Spot, to: Spot?, upset: Upset }
@@ -173,6 +177,20 @@ fn Gesture.meaning(self) -> Edit? {
   if @is_touch and from != to { none } else { :use(tool, from) }
 }
 
+// The edits in order. A finger that moves leaves the field its focus, so the entry ends later.
+fn Gesture.edits(self) -> List<Edit> {
+  meant = [@meaning()].filter_map(it => it)
+  (columns, rows) = match @upset {
+    :columns(columns) => (Int(columns), 5)
+    :rows(rows) => (7, Int(rows))
+    else => return meant
+  }
+
+  resize = Edit.resize(columns, rows)
+  if @is_touch and (@to else @from) != @from { return meant + [resize] }
+  if @from.x < columns and @from.y < rows { [resize] + meant } else { [resize] }
+}
+
 fn land_second_finger(tab: BrowserTab, is_on_board: Bool) {
   if is_on_board {
     tab.finger_down(drawing, 340.0, 240.0, finger: 2)
@@ -182,6 +200,12 @@ fn land_second_finger(tab: BrowserTab, is_on_board: Bool) {
 }
 
 fn make(tab: BrowserTab, gesture: Gesture) {
+  if gesture.upset is :columns(columns) { tab.type("Columns", "{columns}") }
+  if gesture.upset is :rows(rows) { tab.type("Rows", "{rows}") }
+  if not gesture.is_touch and gesture.to is none and gesture.upset is not :key(_, _) {
+    return click_with_a_slip(tab, gesture.from.square())
+  }
+
   (x, y) = (F64(gesture.from.x) * 100.0, F64(gesture.from.y) * 100.0)
   if gesture.upset is :second_finger(true, is_on_board) { land_second_finger(tab, is_on_board) }
   if gesture.is_touch {
@@ -193,10 +217,15 @@ fn make(tab: BrowserTab, gesture: Gesture) {
 
   if gesture.upset is :key(true, next) { tab.press(keys.key_for(next.tool())) }
   if gesture.to is some(to) {
-    (to_x, to_y) = (F64(to.x) * 100.0, F64(to.y) * 100.0)
+    // A square that a resize has just removed may be off the screen.
+    decks = saved_draft(tab).design.decks
+    to_x = F64(min(to.x, decks.width() - 1)) * 100.0
+    to_y = F64(min(to.y, decks.height() - 1)) * 100.0
     if gesture.is_touch {
       tab.finger_move(drawing, to_x, to_y)
     } else {
+      // It goes the long way round, in case the board has brought `to` under it.
+      tab.point_at(css("html"), 1.0, 1.0)
       tab.point_at(drawing, to_x, to_y)
     }
   }
@@ -212,12 +241,22 @@ fn expect_what_was_meant(gesture: Gesture) {
   choose(tab, gesture.in_hand.tool().label)
   make(tab, gesture)
   if gesture.upset is :key(_, next) { expect tool_in_hand(tab) == next.tool().label }
+  tab.focus("Undo")
 
-  var meant = patchwork()
-  if gesture.meaning() is some(change) { expect meant.apply(change) }
+  var meant = patchwork(), earlier = List<Draft>()
+  for change in gesture.edits() {
+    before = copy meant
+    expect meant.apply(change)
+    if meant != before { earlier.push(before) }
+  }
+
   expect saved_draft(tab) == meant
-  if meant != patchwork() { tab.click("Undo") }
-  expect saved_draft(tab) == patchwork() and tab.is_disabled("Undo")
+  for draft in reverse earlier {
+    tab.press("enter")
+    expect saved_draft(tab) == draft
+  }
+
+  expect tab.is_disabled("Undo")
 }
 
 test "a click, drag or touch makes the one edit that was meant, or none" (drawn: Gesture) {
