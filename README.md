@@ -34,6 +34,7 @@ These must always hold:
 - A link opens exactly the puzzle that its maker solved.
 - While the browser can save, a good link's puzzle stays in My puzzles, listed once, until it's removed, whatever other tabs are doing.
 - Only a reload, or an edit in another tab, takes away a tab's workshop Undo.
+- A click, drag or touch on the workshop's board uses only the tool that it began with, once at most, and only where the maker pointed.
 - Nothing done to one puzzle, or to the draft, changes another's score or attempt.
 - Using a gap changes nothing in the draft but its gap and its solution, and one undo restores both.
 - Using a gap changes no score, no saved attempt and nothing in My puzzles.
@@ -54,7 +55,7 @@ These must always hold:
 
 A field makes its edit at Enter or when it's left, and turns down an entry that's out of range. A star or a machine replaces the one that's on its square. Shrinking the board removes what falls outside it.
 
-**On the board,** a click or a drag finishes with the tool that began it, and a key only chooses the next. A pinch zooms with any tool in hand, and edits nothing. A second finger, wherever it lands, drops the first one's drag.
+**On the board,** a click or a drag finishes with the tool that began it, and a key only chooses the next. It's a drag once the pointer has left the place where the pressed square was, and has gone more than 4 pixels. A click that also ends an entry makes that edit first, and then uses the tool on the square that was pressed, unless a resize has removed it. A pinch zooms with any tool in hand, and edits nothing. A second finger, wherever it lands, drops the first one's drag.
 
 **A sound draft** has both twins, and every star, gate and tree, on deck. Only the twins share a square. Each shuttle's track is inside the board, over empty space and clear of other tracks. It doesn't start at a reunion. An unsound draft can't be tried, and the page says what's wrong and marks the squares.
 
@@ -94,7 +95,7 @@ These hold for every puzzle and move, and not just for the twelve.
 - **The page.** The proofs are about the rules. That the page gives those the right puzzle, moves and gap, and draws their answers, is only tested. So is that it shares the draft that it shows, and puts a link's whole code in the address and reads it back. The two proofs of when a score is recorded or forgotten rest on Stet's experimental model of a page.
 - **Saving.** That scores, attempts, the draft and My puzzles are saved and come back is only tested, with several tabs at once too, though restored moves and solutions go through the proved rules again. So is that playing, removing a puzzle or using a gap leaves the other saved work alone. The compiler does check that using a gap saves nothing except by replacing the draft, but not what that replacement writes.
 - **Undo** is only tested, in a game and in the workshop. That includes bringing back the old gap and its solution in one step, and what ends it in another tab.
-- **The workshop.** What each tool does is only tested, as are renaming or replacing the draft, and that every value up to a limit is accepted. So are that only a trial offers "Use this gap", and which reason it gives for a refusal.
+- **The workshop.** What each tool does is only tested, as are which edit a click, drag or touch makes, renaming or replacing the draft, and that every value up to a limit is accepted. So are that only a trial offers "Use this gap", and which reason it gives for a refusal.
 - **Hints.** The rest of the search, and the choice of which move to suggest, are only tested.
 
 ## What's only tested
@@ -102,7 +103,7 @@ These hold for every puzzle and move, and not just for the twelve.
 - **The puzzles.** Each can be solved in its par and in no fewer moves, which a test finds by trying every shorter route. Each starts with its stars alone on the deck, and keeps its shuttles off the deck and off each other's tracks.
 - **What the page shows.** At every move of each solution and of two detours, page tests read back the board, the timetable and the twins' cards, and compare them with the proved rules. They read the chart at the end of each. Others compare with answers worked out by hand.
 - **Playing.** Generated runs of moves, undo, redo, starting over, changing puzzle, reloading and moves in a second tab are compared with a plain model, scores and saved attempts included. Clicks, damaged saves, full storage and the layout on a phone have examples.
-- **The workshop and links.** Page tests build, try, share, open and remove puzzles, use a trial's gap, and compare with figures worked out by hand. They cover the mouse, a finger, the keyboard, two tabs, refused links, and the largest draft on a phone. Generated runs check that three puzzles of one title keep their own scores and attempts, that links which load at the same moment cost no puzzle or score, and that two tabs' Undo and Redo agree with a plain model. One link is cut and changed at every character, and one is written out, so that links already sent go on opening.
+- **The workshop and links.** Page tests build, try, share, open and remove puzzles, use a trial's gap, and compare with figures worked out by hand. They cover the mouse, a finger, a pinch, the keyboard, two tabs, refused links, and the largest draft on a phone. Generated runs check that three puzzles of one title keep their own scores and attempts, that links which load at the same moment cost no puzzle or score, and that two tabs' Undo and Redo agree with a plain model. Generated clicks, drags and touches, with a second finger, a tool's key or an unfinished size, each have to make just the edit that was meant. One link is cut and changed at every character, and one is written out, so that links already sent go on opening.
 - **Hints.** Routes that are found after random wandering are lawful and end in a reunion. Page tests follow the hints to the end in three puzzles. In two, generated runs check that moves which were undone don't make that way longer. The search is limited, so "No way turned up" doesn't mean that there is none. Expect it early in the last puzzle, where the hint then says how far to undo, or keeps to your own earlier moves if a way was found from them.
 
 How the sound sounds isn't checked at all, and nor are the colors, the animation or the shapes of the pieces.

@@ -76,9 +76,14 @@ pub fn move_cursor(direction: Direction) {
   if @current.design.is_on_board(next) { @aim = next }
 }
 
-pub fn use_at_cursor() { finish(Press(@tool, @cursor)) }
+pub fn use_at_cursor() {
+  @aim = @cursor
+  apply(:use(@tool, @cursor))
+}
 
+// A resize may have removed its square since it began.
 pub fn finish(done: Press) {
+  if not @current.design.is_on_board(done.square) { return }
   @aim = done.square
   apply(done.change())
 }

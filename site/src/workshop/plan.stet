@@ -8,7 +8,7 @@ import ../rules/edits
 import ../rules/gravity
 import ../rules/grid { Square }
 import ../rules/machines { Shuttle }
-import ../rules/press { Press }
+import ../rules/press { Area, Press }
 import ../rules/soundness
 import ../rules/world { Twin, Who }
 import ./bench
@@ -16,10 +16,10 @@ import ./bench
 pub view Plan() {
   // Deck that a press will lay is only shown until it ends.
   var held: Press? = none
-  var holder = 0
+  var holder_id = 0
   var is_pinching = false
 
-  // A press that has ended, and will count if the browser calls it a click.
+  // A press that has ended, and is waiting for the browser to call it a click.
   var lifted: Press? = none
 
   live design = if @held is some(press) and press.tool.is_laying() {
@@ -30,31 +30,52 @@ pub view Plan() {
 
   fn begin(square: Square, event: PointerEvent) {
     if event.button != 0 or @is_pinching { return }
-    @held = Press(bench.tool, square)
-    @holder = event.id
+    (left, top) = (event.client_x - event.x, event.client_y - event.y)
+    drawn_in = Area { left, top, right: left + event.width, bottom: top + event.height }
+    @held = Press(bench.tool, square, drawn_in, event.client_x, event.client_y)
+    @holder_id = event.id
   }
 
   // The square that was pressed hears the whole drag, and its own size is the unit.
   fn drag(square: Square, event: PointerEvent) {
-    if edit @held is some(press) and event.id == @holder {
+    if edit @held is some(press) and press.square == square and event.id == @holder_id {
       across = (event.x / event.width).floor().to_int() else 0
       down = (event.y / event.height).floor().to_int() else 0
-      press.move_to(Square(square.x + across, square.y + down))
+      press.move_to(event.client_x, event.client_y, Square(square.x + across, square.y + down))
     }
   }
 
-  fn lift() {
+  fn lift(is_mouse: Bool) {
     press = @held.take() else return
-    if press.tool.is_laying() { bench.finish(press) } else { @lifted = press }
+
+    // A tap only ends a field's entry on the way to its click, and that edit has to come first.
+    is_in_field = document.active_element?.as<HTMLInputElement>() is not none
+    ends_entry = is_in_field and not is_mouse and not press.is_drag()
+    if press.tool.is_laying() and not ends_entry { bench.finish(press) } else { @lifted = press }
   }
 
-  // A second finger may land anywhere on the page. This hears it before a square does.
+  // A finger that lingered or wandered gets no click, but it still lays its square.
+  task lay_without_a_click {
+    run while @lifted?.tool.is_laying() else false
+
+    await sleep(100ms)
+    bench.finish(@lifted.take() else return)
+  }
+
+  // A second finger may land anywhere, and a press may end anywhere if its square moves or goes.
   fn watch_the_page() {
+    // This is heard before a square hears it.
     document.on_pointerdown(event => {
       @held = none
       @lifted = none
       @is_pinching = not event.is_primary
     }, capture: true)
+
+    document.on_pointerup(event => {
+      if event.pointer_id == @holder_id { lift(event.pointer_type == "mouse") }
+    })
+
+    document.on_pointercancel(_ => @held = none)
 
     // A key's click on a button has no count.
     document.on_click(event => {
@@ -89,8 +110,6 @@ pub view Plan() {
             role="presentation"
             on.pointerdown={begin(square, event)}
             on.pointermove={drag(square, event)}
-            on.pointerup={lift()}
-            on.pointercancel={@held = none}
           />
         </At>
       }

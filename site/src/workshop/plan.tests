@@ -1,5 +1,5 @@
 import json
-import test_tabs { BrowserTab, css, open_blank_tab }
+import test_tabs { BrowserTab, css, open_blank_tab, wait }
 import ../helpers { open_with, open_workshop, place, saved_draft, square, text_of }
 import ../rules/draft { Draft }
 import ../rules/edits { Edit, Tool }
@@ -118,6 +118,25 @@ test "a click on a square that its own resize removes does nothing more" {
   tab.click("Undo")
   tab.hover(square(1, 1))
   expect saved_draft(tab) == Draft.blank() and tab.count(css(".board .tile")) == 0
+}
+
+test "a tap that ends an entry lays its square, though the board leaves the finger" {
+  tab = open_on_phone(Draft.blank())
+  tab.type("Columns", "10")
+  tab.tap(square(5, 4))
+  expect size_and_deck(tab) == (10, 5, [Square(5, 4)]) and tool_in_hand(tab) == "Deck"
+  tab.click("Undo")
+  expect size_and_deck(tab) == (10, 5, [])
+}
+
+test "a finger that wanders inside a square lays it, while a field has the focus" {
+  tab = open_on_phone(Draft.blank())
+  tab.focus("Columns")
+  tab.finger_down(drawing, 160.0, 200.0)
+  tab.finger_move(drawing, 240.0, 200.0)
+  tab.finger_up()
+  wait(1s)
+  expect size_and_deck(tab) == (7, 5, [Square(2, 2)])
 }
 
 // Deck and Space each have something to change in any room of this.
