@@ -82,6 +82,20 @@ test "one move over par isn't par" {
   expect tip(tab, 2) == "Heavy Lifting: solved at par"
 }
 
+test "a saved score below 1 is no score, and costs no other puzzle its own" {
+  tab = open_muted(1)
+  scores = "\{\"The Twin Paradox\":{each("-3", "0")},\"Catching Up\":10}"
+  tab.store(:local, "twins-out-of-step", "\{\"fewest_moves\":{scores}}")
+  tab.reload()
+  expect text_of(tab, ".tally") == "Move 0 · par 4"
+  expect tip(tab, 1) == "The Twin Paradox: not solved yet"
+  play(tab, "rrll")
+  tab.reload()
+  expect text_of(tab, ".tally") == "Move 0 · par 4 · best 4"
+  tab.click("Puzzle 3")
+  expect text_of(tab, ".tally") == "Move 0 · par 8 · best 10"
+}
+
 test "two tabs play their own puzzles, and keep each other's scores" {
   first = open_tab("/")
   play(first, "rr")
