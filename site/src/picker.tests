@@ -1,4 +1,4 @@
-import test_tabs { BrowserTab, open_tab }
+import test_tabs { BrowserTab, open_blank_tab, open_tab }
 import ./helpers { news, open_muted, open_puzzle, play, text_of }
 
 with test_tabs
@@ -94,6 +94,33 @@ test "a saved score below 1 is no score, and costs no other puzzle its own" {
   expect text_of(tab, ".tally") == "Move 0 · par 4 · best 4"
   tab.click("Puzzle 3")
   expect text_of(tab, ".tally") == "Move 0 · par 8 · best 10"
+}
+
+type SavedScore = whole(Int) | half(i8) | huge_and_negative | null
+type SavedScores = List<SavedScore> where it.size <= 3
+
+fn SavedScore.text(self) -> Text {
+  match self {
+    :whole(count) => "{count}"
+    :half(count) => "{count}.5"
+    :huge_and_negative => "-1e30"
+    :null => "null"
+  }
+}
+
+test "a puzzle shows its saved score if that's a count of moves, whatever the others are" (
+  scores: SavedScores,
+) {
+  set_time_limit(10m)
+  members = List.filled_by(scores.size, i => "\"{puzzles.all[i].title}\":{scores[i].text()}")
+  tab = open_blank_tab()
+  tab.store(:local, "twins-out-of-step", "\{\"fewest_moves\":\{{members.join(",")}}}")
+  tab.visit("/")
+  for i, score in scores {
+    best = if score is :whole(count) and count >= 1 { " · best {count}" } else { "" }
+    tab.click("Puzzle {i + 1}")
+    expect text_of(tab, ".tally") == "Move 0 · par {puzzles.all[i].par()}{best}"
+  }
 }
 
 test "two tabs play their own puzzles, and keep each other's scores" {
