@@ -6,7 +6,7 @@ Step with the arrow keys, or click a square beside the selected twin. Walk into 
 
 In the workshop, choose a tool and pick a square, or drag to lay or clear a room of deck. Each tool shows its key. The arrows move around the board, Enter or Space uses the tool, Z undoes and Y redoes.
 
-The browser keeps your draft, My puzzles, your best scores, which puzzle is open and each puzzle's unfinished attempt, whose moves you can still undo when you come back. Two tabs on one puzzle share its attempt. It doesn't keep moves that you've undone or started over from, and a puzzle that you leave at a reunion starts afresh.
+The browser keeps your draft, My puzzles, your best scores, which puzzle is open and each puzzle's unfinished attempt, whose moves you can still undo when you come back. Two tabs on one puzzle share its attempt. It doesn't keep moves that you've undone or started over from, and a puzzle that you leave at a reunion starts afresh. A saved score that isn't a whole number from 1 up counts as no score, and costs no other puzzle its own.
 
     stet run --watch    # serves the page, and prints its address
     stet test           # needs Node 22.15 or later, and Chromium
@@ -80,7 +80,7 @@ These hold for every puzzle and move, and not just for the twelve.
 - **Fruit.** A twin is strong after a move if and only if he already was, or he spent it under a tree that's ripe by its end.
 - **Reunions.** It's a reunion if and only if the twins share a square with the requested gap. No move is accepted after one.
 - **The chart's record** gains each move, whether it was a push, and the twins' true ages. It keeps the earlier ones.
-- **Scores.** A score is only recorded at a reunion, and leaves the lower of it and the old best. One is only forgotten after a yes to a question. Neither changes another puzzle's score. No two made puzzles are saved under one name, nor any under the name of one of the twelve.
+- **Scores.** No best is below 1. A score is only recorded at a reunion, and leaves the lower of it and the old best. One is only forgotten after a yes to a question. Neither changes another puzzle's score. No two made puzzles are saved under one name, nor any under the name of one of the twelve.
 - **Hints.** The search skips a position that's like one it has seen, and that loses no route: the same moves lead to a reunion from both.
 - **Soundness.** A draft is found sound if and only if it keeps every rule for a sound draft. Telling where the board ends, for a shuttle's track, is only tested. So is which faults are listed and which squares are marked.
 - **Made puzzles.** Every puzzle that's shared, or opened from a link, is sound and within the limits. Its solution has 1 to 200 lawful moves, and ends at its first reunion.
@@ -93,7 +93,7 @@ These hold for every puzzle and move, and not just for the twelve.
 
 - **Panics.** The proofs say nothing about a call that panics. Overflow, indexes and the ranges of types are checked at run time wherever they aren't proved, and a failed check undoes that key press or click.
 - **The page.** The proofs are about the rules. That the page gives those the right puzzle, moves and gap, and draws their answers, is only tested. So is that it shares the draft that it shows, and puts a link's whole code in the address and reads it back. The two proofs of when a score is recorded or forgotten rest on Stet's experimental model of a page.
-- **Saving.** That scores, attempts, the draft and My puzzles are saved and come back is only tested, with several tabs at once too, though restored moves and solutions go through the proved rules again. So is that playing, removing a puzzle or using a gap leaves the other saved work alone. The compiler does check that using a gap saves nothing except by replacing the draft, but not what that replacement writes.
+- **Saving.** That scores, attempts, the draft and My puzzles are saved and come back is only tested, with several tabs at once too, though restored moves and solutions go through the proved rules again. So is that playing, removing a puzzle or using a gap leaves the other saved work alone, and that a damaged score costs no other. The compiler does check that using a gap saves nothing except by replacing the draft, but not what that replacement writes.
 - **Undo** is only tested, in a game and in the workshop. That includes bringing back the old gap and its solution in one step, and what ends it in another tab.
 - **The workshop.** What each tool does is only tested, as are which edit a click, drag or touch makes, renaming or replacing the draft, and that every value up to a limit is accepted. So are that only a trial offers "Use this gap", and which reason it gives for a refusal.
 - **Hints.** The rest of the search, and the choice of which move to suggest, are only tested.

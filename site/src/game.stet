@@ -21,7 +21,7 @@ const trial_story = "This is a trial of your draft, with no hints or scores."
 const made_story =
   "This one came from a workshop. Its par is its maker's best, so you may be able to beat it."
 
-live saved = storage.slot("twins-out-of-step", Progress())
+live saved = storage.slot("twins-out-of-step", Progress(), from_text: progress.read_saved)
 
 // A link saves this as it loads, which mustn't undo a score that another tab is saving just then.
 live saved_choice = storage.slot("twins-out-of-step-opened", "")

@@ -84,7 +84,7 @@ test "one move over par isn't par" {
 
 test "a saved score below 1 is no score, and costs no other puzzle its own" {
   tab = open_muted(1)
-  scores = "\{\"The Twin Paradox\":{each("-3", "0")},\"Catching Up\":10}"
+  scores = "\{\"The Twin Paradox\":{each("-3", "0", "-1e30")},\"Catching Up\":10}"
   tab.store(:local, "twins-out-of-step", "\{\"fewest_moves\":{scores}}")
   tab.reload()
   expect text_of(tab, ".tally") == "Move 0 · par 4"

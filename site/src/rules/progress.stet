@@ -8,12 +8,26 @@ pub type Progress {
   pub readonly fewest_moves: Map<Text, Int> = Map(),
   pub readonly last_opened: Text = "",
 }
+  claim every _, best in @fewest_moves { best >= 1 }
 
 pub Progress is Json
 
 pub fn Progress.new() -> Progress { Progress {} }
 
+// A damaged score is left out, since it would make the whole save unreadable.
+pub fn read_saved(text: Str) -> Progress? {
+  var saved = json.parse(text).tree() catch _ { return none }
+  damaged: List<Text> = (saved.at("fewest_moves").as_object() else json.no_members).list()
+    .filter(score => not (score.value.as_int() is some(best) and best >= 1))
+    .map(score => "{score.name}")
+
+  for key in damaged { _ = saved.remove_at(["fewest_moves", key]) }
+  json.try_decode<Progress>(saved.json())
+}
+
 pub fn Progress.record(edit self, key: Str, move_count: Int) {
+  require move_count >= 1
+
   claim @fewest_moves.get(key) is some(best) and best <= move_count
 
   // No score is ever lost or made worse.
