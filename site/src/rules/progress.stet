@@ -14,15 +14,19 @@ pub Progress is Json
 
 pub fn Progress.new() -> Progress { Progress {} }
 
+// A JSON object, whose values may be anything.
+type Members = Map<Text, json.RawJson>
+
 // A damaged score is left out, since it would make the whole save unreadable.
 pub fn read_saved(text: Str) -> Progress? {
-  var saved = json.parse(text).tree() catch _ { return none }
-  damaged: List<Text> = (saved.at("fewest_moves").as_object() else json.no_members).list()
-    .filter(score => not (score.value.as_int() is some(best) and best >= 1))
-    .map(score => "{score.name}")
+  var saved = try json.try_decode<Members>(text)
+  if edit saved.get("fewest_moves") is some(member) {
+    var scores = try json.try_decode<Members>(member.text())
+    scores.retain((_, score) => json.try_decode<Int>(score.text()) is some(best) and best >= 1)
+    member = json.encode_raw(scores)
+  }
 
-  for key in damaged { _ = saved.remove_at(["fewest_moves", key]) }
-  json.try_decode<Progress>(saved.json())
+  json.try_decode<Progress>(json.encode(saved))
 }
 
 pub fn Progress.record(edit self, key: Str, move_count: Int) {
