@@ -87,7 +87,7 @@ These hold for every puzzle and move, and not just for the twelve.
 - **Links.** The code after a link's `#` opens exactly the puzzle, title and solution that were shared.
 - **The draft.** An edit by a tool or a number withdraws the solution if and only if it changes the puzzle. Solving it again never lengthens par. Solving is never taken for an edit, and a change by a tool or a number always is.
 - **Using a gap.** The new draft differs only in its gap and its solution, which is the played route as far as its first reunion at that gap. The draft is sound, and that solution solves it. A gap that was reached is refused if and only if it's beyond 99, the route has over 200 moves, or the twins start together at it.
-- **My puzzles.** Adding a puzzle that's found in the list adds no row, keeps its first title and the lower par, and changes no other row. Any other is added at the end. The list that's worked out from the saved links has each of their puzzles exactly once, and no other.
+- **My puzzles.** Adding a puzzle that's found in the list adds no row, keeps its first title and the lower par, and changes no other row. Any other is added at the end. The list that's worked out from the saved links has each of their puzzles exactly once, and no other. Finding those links in storage is only tested.
 
 ### Where the proofs stop
 
@@ -102,7 +102,7 @@ These hold for every puzzle and move, and not just for the twelve.
 
 - **The puzzles.** Each can be solved in its par and in no fewer moves, which a test finds by trying every shorter route. Each starts with its stars alone on the deck, and keeps its shuttles off the deck and off each other's tracks.
 - **What the page shows.** At every move of each solution and of two detours, page tests read back the board, the timetable and the twins' cards, and compare them with the proved rules. They read the chart at the end of each. Others compare with answers worked out by hand.
-- **Playing.** Generated runs of moves, undo, redo, starting over, changing puzzle, reloading and moves in a second tab are compared with a plain model, scores and saved attempts included. Clicks, damaged saves, full storage and the layout on a phone have examples.
+- **Playing.** Generated runs of moves, undo, redo, starting over, changing puzzle, reloading and moves in a second tab are compared with a plain model, scores and saved attempts included. Damaged scores are generated too. Clicks, other damaged saves, full storage and the layout on a phone have examples.
 - **The workshop and links.** Page tests build, try, share, open and remove puzzles, use a trial's gap, and compare with figures worked out by hand. They cover the mouse, a finger, a pinch, the keyboard, two tabs, refused links, and the largest draft on a phone. Generated runs check that three puzzles of one title keep their own scores and attempts, that links which load at the same moment cost no puzzle or score, and that two tabs' Undo and Redo agree with a plain model. Generated clicks, drags and touches, with a second finger, a tool's key or an unfinished size, each have to make just the edit that was meant. One link is cut and changed at every character, and one is written out, so that links already sent go on opening.
 - **Hints.** Routes that are found after random wandering are lawful and end in a reunion. Page tests follow the hints to the end in three puzzles. In two, generated runs check that moves which were undone don't make that way longer. The search is limited, so "No way turned up" doesn't mean that there is none. Expect it early in the last puzzle, where the hint then says how far to undo, or keeps to your own earlier moves if a way was found from them.
 
@@ -112,7 +112,7 @@ How the sound sounds isn't checked at all, and nor are the colors, the animation
 
 | In site/src | What it has |
 |-|-|
-| rules/ | The game and its claims, with no vars or views. Start with moves.stet and laws.stet. The puzzles are in puzzles.stet, and the proof behind the search is in fingerprint.stet. A player's puzzle goes through design, soundness, draft, made and link, and reached.stet gives it a trial's gap |
+| rules/ | The game and its claims, with no vars or views. Start with moves.stet and laws.stet. The puzzles are in puzzles.stet, and the proof behind the search is in fingerprint.stet. A player's puzzle goes through design, soundness, draft, made and link, and reached.stet gives it a trial's gap. press.stet turns a click or a drag into an edit |
 | workshop/ | The draft's state, in bench.stet, and the views that edit it |
 | shelf.stet, my_puzzles.stet, arrival.stet, share.stet | The list of made puzzles, and the links that come and go |
 | game.stet, hint.stet | The state, and what a player can do to it |
@@ -120,4 +120,4 @@ How the sound sounds isn't checked at all, and nor are the colors, the animation
 | panels/ | The request, the timetable and the chart |
 | app.stet and the rest | The page around them |
 
-The page uses Stet's look, icons, dialog, menus, tooltips, shortcuts and extra/undo. It leaves extra/data_table, since the timetable is at most six drawings with nothing to sort, and My puzzles is a list of titles and buttons with no columns. It leaves toasts, since news comes with every move and is easier to read in one fixed line. And it leaves tabs for the row of puzzles, since they would take the arrow keys from the twins. The workshop's cursor doesn't use list_keys, which moves along one axis.
+The page uses Stet's look, icons, dialog, menus, tooltips, shortcuts and extra/undo. It leaves extra/data_table, since the timetable is at most six drawings with nothing to sort, and My puzzles is a list of titles and buttons with no columns. It leaves toasts, since news comes with every move and is easier to read in one fixed line. And it leaves tabs for the row of puzzles, since they would take the arrow keys from the twins. The workshop's cursor doesn't use list_keys, which moves along one axis. My puzzles doesn't use storage.records, which loads after the page is drawn, so that a reload would show puzzle 1 before a made puzzle.
