@@ -1,8 +1,8 @@
-import json
 import test_tabs { BrowserTab, css, open_tab, wait }
 import ./helpers {
-  all_but_the_draft, build_clockwork, everything_saved, news, open_muted, open_with, play,
-  play_moves, saved_draft, set, shared, shared_code, square, text_of, try_out, address_of,
+  address_of, all_but_the_draft, build_clockwork, everything_saved, news, open_muted,
+  open_second_workshop, open_with, play, play_moves, saved_draft, set, shared, shared_code, square,
+  store_draft, text_of, try_out,
 }
 import ./rules/design { Design }
 import ./rules/draft { Draft }
@@ -203,7 +203,7 @@ test "only a trial offers its gap, and using it touches no other puzzle" {
   play(tab, "rl")
   tab.press("g")
   expect text_of(tab, ".age") == "8 | 7" and not tab.is_visible(use_gap)
-  tab.store(:local, "twins-out-of-step-draft", json.encode(corridor("")))
+  store_draft(tab, corridor(""))
   tab.visit(address_of(corridor()))
   play(tab, "rrRR")
   tab.press("g")
@@ -224,8 +224,7 @@ test "only a trial offers its gap, and using it touches no other puzzle" {
 
 test "using a gap keeps another tab's new title, and ends its trial of the old gap" {
   tab = try_corridor("rrRR")
-  other = open_tab("/")
-  other.click("Workshop")
+  other = open_second_workshop()
   set(other, "Title", "Hall")
   other.click("Try it")
   play(other, "RRrr")

@@ -1,6 +1,6 @@
 import json
 import test_tabs { BrowserTab, css, open_tab }
-import ./helpers { open_muted, play, play_moves, text_of }
+import ./helpers { open_muted, play, play_moves, store, text_of }
 import ./rules/sketch
 import ./rules/world { World }
 
@@ -177,7 +177,7 @@ test "a tab's reunion and its undo are left alone while another tab plays anothe
 
 fn reload_with(tab: BrowserTab, letters: Str) {
   route = json.encode(sketch.route(letters))
-  tab.store(:local, "twins-out-of-step-attempts", "\{\"The Twin Paradox\":{route}}")
+  store(tab, :attempts, "\{\"The Twin Paradox\":{route}}")
   tab.reload()
 }
 
@@ -192,7 +192,7 @@ test "saved moves are played only until one is refused, and never into a reunion
 test "saved moves that make no sense cost no score" {
   tab = open_muted(1)
   play(tab, "rrll")
-  tab.store(:local, "twins-out-of-step-attempts", "nonsense")
+  store(tab, :attempts, "nonsense")
   tab.reload()
   expect text_of(tab, ".tally") == "Move 0 · par 4 · best 4"
 }

@@ -1,5 +1,6 @@
+// What the page tests share: opening a tab, its storage, the workshop, My puzzles and playing.
 import json
-import test_tabs { BrowserTab, css, open_tab }
+import test_tabs { BrowserTab, css, in_row, open_tab }
 import ./rules/draft { Draft }
 import ./rules/journey { Journey }
 import ./rules/link
@@ -28,17 +29,46 @@ pub fn open_link(draft: Draft) -> BrowserTab {
   tab
 }
 
+// The tests have their own copy of the keys, so they fail if one of the page's is changed.
+pub table Save | key: Str {
+  scores       | "twins-out-of-step"
+  last_opened  | "twins-out-of-step-opened"
+  attempts     | "twins-out-of-step-attempts"
+  draft        | "twins-out-of-step-draft"
+  other_links  | "twins-out-of-step-made"
+}
+
+pub fn key_of_link(code: Str) -> Text { "twins-out-of-step-made/{code}" }
+
+// The page hears this as another tab's save.
+pub fn store(tab: BrowserTab, save: Save, text: Text?) { tab.store(:local, save.key, text) }
+
+pub fn store_draft(tab: BrowserTab, draft: Draft) { store(tab, :draft, json.encode(draft)) }
+
+// Each puzzle's title comes with its score as JSON, so that a score can be a damaged one.
+pub fn store_scores(tab: BrowserTab, scores: List<(Text, Text)>) {
+  members = scores.map(((title, score)) => "\"{title}\":{score}")
+  store(tab, :scores, "\{\"fewest_moves\":\{{members.join(",")}}}")
+}
+
 // Each key with its value.
 pub fn everything_saved(tab: BrowserTab) -> Map<Text, Text> {
   Map.of(tab.stored_keys(:local), key => (key, tab.stored(:local, key) else panic("it's listed")))
 }
 
 pub fn all_but_the_draft(tab: BrowserTab) -> Map<Text, Text> {
-  everything_saved(tab).filter((key, _) => key != "twins-out-of-step-draft")
+  everything_saved(tab).filter((key, _) => key != Save.draft.key)
 }
 
 pub fn open_workshop() -> BrowserTab {
   tab = open_muted(1)
+  tab.click("Workshop")
+  tab
+}
+
+// Sound is one setting for every tab, so this doesn't turn it on again.
+pub fn open_second_workshop() -> BrowserTab {
+  tab = open_tab("/")
   tab.click("Workshop")
   tab
 }
@@ -63,19 +93,37 @@ pub fn set(tab: BrowserTab, target: Str, text: Str) {
   tab.press("enter")
 }
 
-// Builds `examples.clockwork` from a blank draft.
-pub fn build_clockwork() -> BrowserTab {
+// Builds a puzzle of one row from a blank draft, by the page's own fields and tools.
+fn build_row(title: Str, columns: Int, deck: [Int], pieces: [(Str, Int)]) -> BrowserTab {
   tab = open_workshop()
-  for (target, text) in [("Title", "Clockwork"), ("Columns", "9"), ("Rows", "1")] {
-    set(tab, target, text)
-  }
+  set(tab, "Title", title)
+  set(tab, "Columns", "{columns}")
+  set(tab, "Rows", "1")
+  place(tab, "Deck", deck)
+  for (tool, x) in pieces { place(tab, tool, [x]) }
+  tab
+}
 
-  place(tab, "Deck", [0, 3, 4, 5, 6, 7, 8])
-  for (tool, x) in [
-    ("Castor", 0), ("Shuttle", 1), ("Gate", 4), ("Tree", 5), ("Pollux", 6), ("Yellow dwarf", 8),
-  ] {
-    place(tab, tool, [x])
-  }
+// Builds `examples.corridor`.
+pub fn build_corridor() -> BrowserTab {
+  tab = build_row(
+    "Corridor",
+    5,
+    [0, 1, 2, 3, 4],
+    [("Castor", 0), ("Pollux", 0), ("Yellow dwarf", 4)],
+  )
+  set(tab, "Castor older by", "1")
+  tab
+}
+
+// Builds `examples.clockwork`.
+pub fn build_clockwork() -> BrowserTab {
+  tab = build_row(
+    "Clockwork",
+    9,
+    [0, 3, 4, 5, 6, 7, 8],
+    [("Castor", 0), ("Shuttle", 1), ("Gate", 4), ("Tree", 5), ("Pollux", 6), ("Yellow dwarf", 8)],
+  )
 
   for (target, text) in [
     ("Castor's age", "5"), ("Castor older by", "7"), ("Shut for", "6"), ("Ripens at", "9"),
@@ -91,12 +139,12 @@ pub fn build_clockwork() -> BrowserTab {
 }
 
 pub fn saved_draft(tab: BrowserTab) -> Draft {
-  json.decode<Draft>(tab.stored(:local, "twins-out-of-step-draft") else panic("there's no draft"))
+  json.decode<Draft>(tab.stored(:local, Save.draft.key) else panic("there's no draft"))
 }
 
 pub fn open_with(saved: Draft) -> BrowserTab {
   tab = open_workshop()
-  tab.store(:local, "twins-out-of-step-draft", json.encode(saved))
+  store_draft(tab, saved)
   tab
 }
 
@@ -114,6 +162,28 @@ pub fn shared_code(tab: BrowserTab) -> Text {
 }
 
 pub fn shared(tab: BrowserTab) -> Draft { link.open(shared_code(tab)).draft }
+
+pub fn titles_in(tab: BrowserTab) -> List<Text> {
+  tab.click("My puzzles")
+  titles = tab.texts(css(".mine strong"))
+  tab.click("Close")
+  titles
+}
+
+// Each title in My puzzles, with its par and best. The list has to be open.
+pub fn listing(tab: BrowserTab) -> Text { text_of(tab, ".mine strong, .mine .standing") }
+
+// Removes the row that has this title, or this line under it. The list has to be open.
+pub fn remove_row(tab: BrowserTab, line: Str) {
+  tab.click(in_row(line, "Remove"))
+  tab.click("Remove it")
+}
+
+pub fn remove_puzzle(tab: BrowserTab, line: Str) {
+  tab.click("My puzzles")
+  remove_row(tab, line)
+  tab.click("Close")
+}
 
 // The numbers that are drawn on a row of squares, from left to right.
 pub fn rates_in_row(tab: BrowserTab, y: Int) -> Text {

@@ -1,20 +1,10 @@
-import test_tabs { BrowserTab, css, open_tab, role, wait }
-import ./helpers { address_of, everything_saved, open_link, open_muted, play, text_of }
+import test_tabs { css, in_row, open_tab, role, wait }
+import ./helpers {
+  address_of, everything_saved, listing, open_link, open_muted, play, remove_row, text_of,
+}
 import ./rules/examples { corridor }
 
 with test_tabs
-
-fn listing(tab: BrowserTab) -> Text { text_of(tab, ".mine strong, .mine .standing") }
-
-fn click_in_row(tab: BrowserTab, row: Int, label: Str) {
-  button = if label == "Open" { ":not([aria-label])" } else { "[aria-label={label}]" }
-  tab.click(css(".mine li:nth-of-type({row}) button{button}"))
-}
-
-fn remove(tab: BrowserTab, row: Int) {
-  click_in_row(tab, row, "Remove")
-  tab.click("Remove it")
-}
 
 test "an empty list says how to fill it" {
   tab = open_muted(1)
@@ -36,7 +26,7 @@ test "a puzzle is listed once, with its first title and its shorter solution" {
   tab.click("My puzzles")
   expect listing(tab) == "Corridor | par 4 · best 4"
 
-  click_in_row(tab, 1, "Share")
+  tab.click(in_row("Corridor", "Share"))
   tab.click("Copy link")
   expect tab.is_visible("Copied.") and tab.copied() == tab.value("Link")
   expect tab.value("Link").starts_with("http")
@@ -51,7 +41,7 @@ test "a puzzle of the same title keeps its own score and attempt" {
   play(tab, "r")
   tab.click("My puzzles")
   expect listing(tab) == "Corridor | par 4 · best 4 | Corridor | par 4"
-  remove(tab, 1)
+  remove_row(tab, "par 4 · best 4")
   expect listing(tab) == "Corridor | par 4"
   tab.reload()
   expect text_of(tab, ".tally") == "Move 1 · par 4"
@@ -68,7 +58,7 @@ test "nothing is removed without a yes" {
   play(tab, "r")
   before = everything_saved(tab)
   tab.click("My puzzles")
-  click_in_row(tab, 1, "Remove")
+  tab.click(in_row("Corridor", "Remove"))
   tab.click("Cancel")
   expect everything_saved(tab) == before
 }
@@ -79,7 +69,7 @@ test "every tab leaves a puzzle that's removed, and nothing of it stays saved" {
   first.press("z")
   second = open_tab("/")
   second.click("My puzzles")
-  remove(second, 1)
+  remove_row(second, "Corridor")
   for tab in [first, second] { expect text_of(tab, "main h2") == "The Twin Paradox" }
   expect not everything_saved(first).any((key, text) => key.contains("/") or text.contains("#"))
 }

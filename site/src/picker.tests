@@ -1,5 +1,5 @@
 import test_tabs { BrowserTab, open_blank_tab, open_tab }
-import ./helpers { news, open_muted, open_puzzle, play, text_of }
+import ./helpers { news, open_muted, open_puzzle, play, store, store_scores, text_of }
 
 with test_tabs
 
@@ -75,8 +75,7 @@ test "a score counts the moves that stand, and not those that were undone or ref
 
 test "one move over par isn't par" {
   tab = open_tab("/")
-  scores = `{"The Twin Paradox":5,"Heavy Lifting":6}`
-  tab.store(:local, "twins-out-of-step", "\{\"fewest_moves\":{scores},\"last_opened\":\"\"}")
+  store_scores(tab, [("The Twin Paradox", "5"), ("Heavy Lifting", "6")])
   tab.reload()
   expect tip(tab, 1) == "The Twin Paradox: solved"
   expect tip(tab, 2) == "Heavy Lifting: solved at par"
@@ -84,8 +83,7 @@ test "one move over par isn't par" {
 
 test "a saved score below 1 is no score, and costs no other puzzle its own" {
   tab = open_muted(1)
-  scores = "\{\"The Twin Paradox\":{each("-3", "0", "-1e30")},\"Catching Up\":10}"
-  tab.store(:local, "twins-out-of-step", "\{\"fewest_moves\":{scores}}")
+  store_scores(tab, [("The Twin Paradox", each("-3", "0", "-1e30")), ("Catching Up", "10")])
   tab.reload()
   expect text_of(tab, ".tally") == "Move 0 · par 4"
   expect tip(tab, 1) == "The Twin Paradox: not solved yet"
@@ -112,9 +110,8 @@ test "a puzzle shows its saved score if that's a count of moves, whatever the ot
   scores: SavedScores,
 ) {
   set_time_limit(10m)
-  members = List.filled_by(scores.size, i => "\"{puzzles.all[i].title}\":{scores[i].text()}")
   tab = open_blank_tab()
-  tab.store(:local, "twins-out-of-step", "\{\"fewest_moves\":\{{members.join(",")}}}")
+  store_scores(tab, List.filled_by(scores.size, i => (puzzles.all[i].title, scores[i].text())))
   tab.visit("/")
   for i, score in scores {
     best = if score is :whole(count) and count >= 1 { " · best {count}" } else { "" }
@@ -136,8 +133,8 @@ test "two tabs play their own puzzles, and keep each other's scores" {
 
 test "a save that makes no sense opens the first puzzle" {
   tab = open_puzzle(2)
-  tab.store(:local, "twins-out-of-step", each("nonsense", `{"last_opened":"Gone"}`))
-  tab.store(:local, "twins-out-of-step-opened", each(none, some("nonsense"), some(`"Gone"`)))
+  store(tab, :scores, each("nonsense", `{"last_opened":"Gone"}`))
+  store(tab, :last_opened, each(none, some("nonsense"), some(`"Gone"`)))
   tab.reload()
   expect text_of(tab, "main h2") == "The Twin Paradox"
 }

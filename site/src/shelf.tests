@@ -1,6 +1,9 @@
 import json
 import test_tabs { BrowserTab, css, in_row, open_blank_tab }
-import ./helpers { address_of, everything_saved, new_draft, open_muted, play, text_of }
+import ./helpers {
+  address_of, everything_saved, key_of_link, listing, new_draft, open_muted, play, remove_puzzle,
+  store, text_of, titles_in,
+}
 import ./rules/draft { Draft }
 import ./rules/examples { corridor }
 import ./rules/puzzles
@@ -42,12 +45,8 @@ fn take_action(tab: BrowserTab, edit model: Map<Namesake, Standing>, action: Act
     :remove(:original) => {}
     :remove(puzzle) => {
       visit(tab, puzzle)
-      tab.click("My puzzles")
-      size = if puzzle == :other { "5 × 1" } else { "7 × 5" }
-      row = tab.texts(css(".mine li")).find_where(it => it.contains(size)) else panic("it's gone")
-      tab.click(css(".mine li:nth-of-type({row + 1}) [aria-label=Remove]"))
-      tab.click("Remove it")
-      tab.click("Close")
+      about = if puzzle == :other { "5 × 1 · Castor 2" } else { "7 × 5 · Castor 4" }
+      remove_puzzle(tab, "{about} ticks older")
       model[puzzle] = Standing {}
     }
     :solve_in_trial => {
@@ -79,15 +78,15 @@ test "nothing done to one puzzle or the draft changes another's score or attempt
 test "a saved puzzle that's damaged or unsolved costs no other" {
   tab = open_muted(1)
   codes: List<Text> = ["nonsense", link.encode(corridor(gap: 2)), link.encode(corridor())]
-  tab.store(:local, "twins-out-of-step-made", json.encode(Shelf { codes }))
-  for code in codes[..2] { tab.store(:local, prefix + code, "1") }
+  store(tab, :other_links, json.fill(`{"codes":?,"overflow":{}}`, codes))
+  for code in codes[..2] { tab.store(:local, key_of_link(code), "1") }
   tab.click("My puzzles")
   expect text_of(tab, ".mine small") == "5 × 1 · Castor 1 tick older | par 6"
 }
 
 test "a puzzle whose place is damaged is still listed, and others can follow it" {
   tab = open_muted(1)
-  tab.store(:local, prefix + link.encode(corridor()), each("", "-1", "{Int.max_value()}"))
+  tab.store(:local, key_of_link(link.encode(corridor())), each("", "-1", "{Int.max_value()}"))
   tab.visit(Sent.hall.address())
   expect titles_in(tab) == ["Corridor", "Hall"]
 }
@@ -100,7 +99,7 @@ test "a link that can't be saved is listed and played all the same, and the page
   play(tab, "r")
   expect text_of(tab, "main h2, .tally") == "Hall | Move 1 · par 4"
   expect tab.has_text(css("body"), "couldn't be saved") and titles_in(tab) == ["Passage", "Hall"]
-  remove_titled(tab, "Hall")
+  remove_puzzle(tab, "Hall")
   expect titles_in(tab) == ["Passage"]
 }
 
@@ -164,20 +163,6 @@ table Sent           | title: Str | gap: Int | letters: Str {
 
 fn Sent.address(self) -> Text { address_of(corridor(@letters, title: @title, gap: @gap)) }
 
-fn titles_in(tab: BrowserTab) -> List<Text> {
-  tab.click("My puzzles")
-  titles = tab.texts(css(".mine strong"))
-  tab.click("Close")
-  titles
-}
-
-fn remove_titled(tab: BrowserTab, title: Str) {
-  tab.click("My puzzles")
-  tab.click(in_row(title, "Remove"))
-  tab.click("Remove it")
-  tab.click("Close")
-}
-
 test "links that are opened at the same moment are all shown and all kept" {
   var crowd = Crowd {}
   for sent in [Sent.corridor, :hall, :passage] { _ = crowd.new_tab(sent.address()) }
@@ -190,7 +175,7 @@ test "links that are opened at the same moment are all shown and all kept" {
     expect titles_in(tab).sorted() == ["Corridor", "Hall", "Passage"]
   }
 
-  remove_titled(newest, "Hall")
+  remove_puzzle(newest, "Hall")
   crowd.catch_up()
   for tab in crowd.tabs {
     expect titles_in(tab).sorted() == ["Corridor", "Passage"]
@@ -220,8 +205,7 @@ test "an old list keeps its order, scores and attempts as one link is opened twi
   for tab in crowd.tabs {
     expect text_of(tab, "main h2") == "Passage"
     tab.click("My puzzles")
-    expect text_of(tab, ".mine strong, .mine .standing")
-      == "Hall | par 4 · best 4 | Corridor | par 4 | Passage | par 6"
+    expect listing(tab) == "Hall | par 4 · best 4 | Corridor | par 4 | Passage | par 6"
 
     tab.click(in_row("Corridor", "Open"))
     expect text_of(tab, "main h2, .tally") == "Corridor | Move 2 · par 4"
@@ -250,7 +234,7 @@ test "whatever tabs do at the same moment, no puzzle or score is lost or listed 
     match instant.deed {
       :remove(sent)
           if model.has(sent.title) and instant.links.all(it => it.title != sent.title) => {
-        remove_titled(player, sent.title)
+        remove_puzzle(player, sent.title)
         _ = model.swap_remove(sent.title)
       }
       :solve_the_first => {

@@ -1,21 +1,16 @@
-import test_tabs { BrowserTab, open_tab }
+import test_tabs { BrowserTab }
 import ../helpers {
-  new_draft, open_with, open_workshop, saved_draft, set, shared, text_of, try_out,
+  new_draft, open_second_workshop, open_with, open_workshop, saved_draft, set, shared, text_of,
+  try_out,
 }
 import ../rules/examples { corridor }
 
 with test_tabs
 
-fn second_workshop() -> BrowserTab {
-  tab = open_tab("/")
-  tab.click("Workshop")
-  tab
-}
-
 test "solving the draft in another tab leaves Undo and Redo, and editing it there ends them" {
   first = open_with(corridor(""))
   new_draft(first, "Copy of The Twin Paradox")
-  second = second_workshop()
+  second = open_second_workshop()
   try_out(second, "rrll")
   expect first.is_enabled("Undo")
   first.click("Undo")
@@ -96,7 +91,7 @@ fn follow(steps: [Step]) {
   first = open_workshop()
   new_draft(first, "Copy of The Twin Paradox")
   first.reload()
-  tabs = [first, second_workshop()]
+  tabs = [first, open_second_workshop()]
   var model = Model {}
   for step in steps {
     by = Int(step.is_in_second)

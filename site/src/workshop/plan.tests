@@ -1,6 +1,5 @@
-import json
 import test_tabs { BrowserTab, css, open_blank_tab, wait }
-import ../helpers { open_with, open_workshop, place, saved_draft, square, text_of }
+import ../helpers { open_with, open_workshop, place, saved_draft, square, store_draft, text_of }
 import ../rules/draft { Draft }
 import ../rules/edits { Edit, Tool }
 import ../rules/examples { corridor }
@@ -16,7 +15,7 @@ fn open_on_phone(draft: Draft) -> BrowserTab {
   tab = open_blank_tab()
   tab.add_touch_screen()
   tab.resize(390, 800)
-  tab.store(:local, "twins-out-of-step-draft", json.encode(draft))
+  store_draft(tab, draft)
   tab.visit("/")
   tab.click("Workshop")
   tab

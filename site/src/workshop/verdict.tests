@@ -1,8 +1,8 @@
-import json
 import test_tabs { BrowserTab, css, open_tab, wait }
 import ../helpers {
-  all_but_the_draft, build_clockwork, new_draft, news, open_muted, open_with, open_workshop, place,
-  play, play_clockwork, play_moves, set, shared, shared_code, text_of, try_out,
+  all_but_the_draft, build_clockwork, build_corridor, new_draft, news, open_muted, open_with,
+  open_workshop, place, play, play_clockwork, play_moves, set, shared, shared_code, store_draft,
+  text_of, try_out,
 }
 import ../rules/design { Design }
 import ../rules/draft { Draft }
@@ -12,19 +12,6 @@ import ../rules/puzzles
 import ../rules/sketch { sketch }
 
 with test_tabs
-
-fn build_corridor() -> BrowserTab {
-  tab = open_workshop()
-  for (target, text) in [
-    ("Title", "Corridor"), ("Columns", "5"), ("Rows", "1"), ("Castor older by", "1"),
-  ] {
-    set(tab, target, text)
-  }
-
-  place(tab, "Deck", [0, 1, 2, 3, 4])
-  for (tool, x) in [("Castor", 0), ("Pollux", 0), ("Yellow dwarf", 4)] { place(tab, tool, [x]) }
-  tab
-}
 
 test "a draft is shared once it's solved, and an edit withdraws that until it's undone" {
   set_time_limit(120s)
@@ -77,7 +64,7 @@ test "a trial has no hints, and touches no score or attempt" {
 test "a trial ends if another tab changes the draft" {
   tab = open_with(corridor(""))
   tab.click("Try it")
-  tab.store(:local, "twins-out-of-step-draft", json.encode(corridor("", gap: 2)))
+  store_draft(tab, corridor("", gap: 2))
   expect text_of(tab, ".tally") == "Workshop"
 }
 

@@ -1,5 +1,8 @@
-import test_tabs { css, open_tab }
-import ../helpers { new_draft, news, open_link, open_workshop, place, saved_draft, square, text_of }
+import test_tabs { css }
+import ../helpers {
+  new_draft, news, open_link, open_second_workshop, open_workshop, place, saved_draft, square,
+  store, text_of,
+}
 import ../rules/examples { corridor }
 import ../rules/grid { Square }
 
@@ -72,8 +75,7 @@ test "a made puzzle is copied without its solution, and replacing the draft can 
 test "two tabs share the draft, and neither undoes the other's work" {
   first = open_workshop()
   place(first, "Deck", [0])
-  second = open_tab("/")
-  second.click("Workshop")
+  second = open_second_workshop()
   place(second, "Deck", [1])
   expect first.count(css(".board .tile")) == 2 and first.is_disabled("Undo")
 }
@@ -81,7 +83,7 @@ test "two tabs share the draft, and neither undoes the other's work" {
 test "a saved draft that makes no sense gives way to a blank one" {
   tab = open_workshop()
   no_board = `{"title":"Void","design":{"decks":{"rows":[]}}}`
-  tab.store(:local, "twins-out-of-step-draft", each("nonsense", no_board))
+  store(tab, :draft, each("nonsense", no_board))
   tab.reload()
   expect text_of(tab, "main h2") == "Untitled"
 }
