@@ -77,6 +77,28 @@ test "a drag finishes with the tool that began it, and a key only chooses the ne
   expect deck_count(tab) == 9
 }
 
+test "a right click lays nothing, and a drag may end off the board or back where it began" {
+  tab = open_workshop()
+  tab.resize(1280, 800)
+  tab.right_click(square(4, 1))
+  expect tab.count(css(".board .tile")) == 0 and tab.is_disabled("Undo")
+
+  tab.point_at(drawing, 400.0, 100.0)
+  tab.pointer_down()
+  tab.point_at(drawing, 760.0, 200.0)
+  tab.pointer_up()
+  room = [1, 2].flat_map(y => [4, 5, 6].map(x => Square(x, y)))
+  expect saved_draft(tab).design.decks.squares() == room
+
+  tab.point_at(drawing, 0.0, 0.0)
+  tab.pointer_down()
+  tab.point_at(drawing, 200.0, 200.0)
+  expect tab.count(css(".board .tile")) == room.size + 9
+  tab.point_at(drawing, 0.0, 0.0)
+  tab.pointer_up()
+  expect saved_draft(tab).design.decks.squares() == [Square(0, 0)] + room
+}
+
 // Presses a share of the way across a square. The slip is a pixel of the window, since the board
 // may move.
 fn click_with_a_slip(tab: BrowserTab, target: Square, across: F64 = 0.5) {

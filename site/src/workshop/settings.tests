@@ -1,6 +1,9 @@
 import test_tabs { css }
-import ../helpers { build_clockwork, field, new_draft, open_workshop, saved_draft, set, text_of }
-import ../rules/examples { clockwork }
+import ../helpers {
+  build_clockwork, field, new_draft, open_with, open_workshop, place, play, saved_draft, set,
+  text_of,
+}
+import ../rules/examples { clockwork, corridor }
 
 with test_tabs
 
@@ -42,6 +45,23 @@ test "each of several gates is set by its letter" {
   expect saved_draft(tab).design.gates.map(it => (it.square.x, Int(it.shut_for)))
     == [(3, 6), (5, 9)]
   expect text_of(tab, ".letter") == "A | B"
+}
+
+test "a tree keeps its own time when one that's placed before it takes its letter" {
+  tab = open_with(corridor(""))
+  place(tab, "Tree", [2])
+  set(tab, "Ripens at", "5")
+  place(tab, "Tree", [1])
+  expect text_of(tab, "main .sr-only") == "Column 2, row 1: deck at rate 4, tree."
+  expect ["Tree A", "Tree B"].map(it => tab.value(field(it, "Ripens at"))) == ["12", "5"]
+
+  tab.click("Try it")
+  play(tab, "rr")
+  expect text_of(tab, "li strong, li small")
+    == "Fruit A ripens in 4 ticks | clock 8, rate 4 | Fruit B is ripe | clock 6, rate 3"
+
+  expect tab.count(css(".board .twin.pollux .fruit")) == 1
+  expect tab.count(css(".board .twin.castor .fruit")) == 0
 }
 
 test "an entry that's out of range is turned down, and the field says what it takes" {

@@ -146,3 +146,19 @@ test "the largest draft makes a link, and its workshop, game and list fit a smal
   friend.click("Share")
   expect not friend.overflows_horizontally(css("dialog"))
 }
+
+test "a trial is left without a question, and its moves aren't kept" {
+  tab = open_with(corridor(""))
+  tab.click("Try it")
+  play(tab, "rr")
+  expect text_of(tab, ".age") == "8 | 7"
+  tab.click("Keep building")
+  expect text_of(tab, ".tally") == "Workshop" and not tab.is_visible(css("dialog"))
+  tab.click("Try it")
+  play(tab, "rr")
+  expect text_of(tab, ".tally, .age") == "Move 2 | 8 | 7"
+  tab.reload()
+  expect text_of(tab, ".tally") == "Workshop"
+  tab.click("Try it")
+  expect text_of(tab, ".tally") == "Move 0" and tab.is_disabled("Undo")
+}
