@@ -8,7 +8,6 @@ import ../rules/edits { Edit, Tool }
 import ../rules/grid { Direction, Square }
 import ../rules/made { Made }
 import ../rules/moves { Move }
-import ../rules/press { Press }
 import ../rules/soundness
 
 live saved = storage.slot(
@@ -76,16 +75,12 @@ pub fn move_cursor(direction: Direction) {
   if @current.design.is_on_board(next) { @aim = next }
 }
 
-pub fn use_at_cursor() {
-  @aim = @cursor
-  apply(:use(@tool, @cursor))
-}
+pub fn use_at_cursor() { apply_at(copy @cursor, :use(@tool, @cursor)) }
 
-// A resize may have removed its square since it began.
-pub fn finish(done: Press) {
-  if not @current.design.is_on_board(done.square) { return }
-  @aim = done.square
-  apply(done.change())
+// The cursor goes to the square that's edited.
+pub fn apply_at(square: Square, change: Edit) {
+  @aim = square
+  apply(change)
 }
 
 pub fn apply(change: Edit) {

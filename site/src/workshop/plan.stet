@@ -1,5 +1,4 @@
 // The draft's board, on which every square can be built on.
-import browser
 import ../board/board { Badges, Canvas, Machines, PlacedTwin, Stars }
 import ../board/geometry { At }
 import ../board/tile { Tile }
@@ -8,79 +7,17 @@ import ../rules/edits
 import ../rules/gravity
 import ../rules/grid { Square }
 import ../rules/machines { Shuttle }
-import ../rules/press { Area, Press }
 import ../rules/soundness
 import ../rules/world { Twin, Who }
 import ./bench
+import ./pointer { follow_pointer }
 
 pub view Plan() {
-  // Deck that a press will lay is only shown until it ends.
-  var held: Press? = none
-  var holder_id = 0
-  var is_pinching = false
-
-  // A press that has ended, and is waiting for the browser to call it a click.
-  var lifted: Press? = none
-
-  live design = if @held is some(press) and press.tool.is_laying() {
-    edits.edited(bench.current.design, press.change())
+  live follower = follow_pointer()
+  live design = if @follower.preview is some(change) {
+    edits.edited(bench.current.design, change)
   } else {
     bench.current.design
-  }
-
-  fn begin(square: Square, event: PointerEvent) {
-    if event.button != 0 or @is_pinching { return }
-    (left, top) = (event.client_x - event.x, event.client_y - event.y)
-    drawn_in = Area { left, top, right: left + event.width, bottom: top + event.height }
-    @held = Press(bench.tool, square, drawn_in, event.client_x, event.client_y)
-    @holder_id = event.id
-  }
-
-  // The square that was pressed hears the whole drag, and its own size is the unit.
-  fn drag(square: Square, event: PointerEvent) {
-    if edit @held is some(press) and press.square == square and event.id == @holder_id {
-      across = (event.x / event.width).floor().to_int() else 0
-      down = (event.y / event.height).floor().to_int() else 0
-      press.move_to(event.client_x, event.client_y, Square(square.x + across, square.y + down))
-    }
-  }
-
-  fn lift(is_mouse: Bool) {
-    press = @held.take() else return
-
-    // A tap only ends a field's entry on the way to its click, and that edit has to come first.
-    is_in_field = document.active_element?.as<HTMLInputElement>() is not none
-    ends_entry = is_in_field and not is_mouse and not press.is_drag()
-    if press.tool.is_laying() and not ends_entry { bench.finish(press) } else { @lifted = press }
-  }
-
-  // A finger that lingered or wandered gets no click, but it still lays its square.
-  task lay_without_a_click {
-    run while @lifted?.tool.is_laying() else false
-
-    await sleep(100ms)
-    bench.finish(@lifted.take() else return)
-  }
-
-  // A second finger may land anywhere, and a press may end anywhere if its square moves or goes.
-  fn watch_the_page() {
-    // This is heard before a square hears it.
-    document.on_pointerdown(event => {
-      @held = none
-      @lifted = none
-      @is_pinching = not event.is_primary
-    }, capture: true)
-
-    document.on_pointerup(event => {
-      if event.pointer_id == @holder_id { lift(event.pointer_type == "mouse") }
-    })
-
-    document.on_pointercancel(_ => @held = none)
-
-    // A key's click on a button has no count.
-    document.on_click(event => {
-      if @lifted.take() is some(press) and event.detail > 0 { bench.finish(press) }
-    })
   }
 
   <Canvas
@@ -91,7 +28,7 @@ pub view Plan() {
     role="application"
     aria-label="The draft's board"
     tabindex="0"
-    on.mount={watch_the_page()}
+    on.mount={@follower.listen_to_the_page()}
     on.keydown.enter.prevent={bench.use_at_cursor()}
     on.keydown.space.prevent={bench.use_at_cursor()}
   >
@@ -108,8 +45,8 @@ pub view Plan() {
             height="100"
             data-square="{x},{y}"
             role="presentation"
-            on.pointerdown={begin(square, event)}
-            on.pointermove={drag(square, event)}
+            on.pointerdown={@follower.begin(square, event)}
+            on.pointermove={@follower.drag(square, event)}
           />
         </At>
       }

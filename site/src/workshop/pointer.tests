@@ -6,6 +6,7 @@ import ../rules/examples { corridor }
 import ../rules/grid { Square }
 import ../rules/sketch { sketch }
 import ./keys
+import ../rules/design { Design }
 
 with test_tabs
 
