@@ -18,6 +18,7 @@ import ./picker { Picker }
 import ./reunion { Reunion }
 import ./rules/link
 import ./rules/progress { Progress }
+import ./saves/scores
 import ./sound
 import ./workshop/bench
 import ./workshop/keys
@@ -87,7 +88,7 @@ view Header() {
 
 fn tally() -> Text {
   move = "Move {game.attempt.steps.size}"
-  best = game.fewest_moves(game.key else return move).map(count => " · best {count}") else ""
+  best = scores.best(game.key else return move).map(count => " · best {count}") else ""
   "{move} · par {game.puzzle.par()}{best}"
 }
 

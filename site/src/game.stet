@@ -1,5 +1,4 @@
 // The game that's being played, and everything that a player can do to it.
-import storage
 import extra/undo
 import ./rules/collection
 import ./rules/design { Design }
@@ -7,10 +6,12 @@ import ./rules/grid { Direction, Square }
 import ./rules/journey { Journey }
 import ./rules/made { Made }
 import ./rules/moves { Move }
-import ./rules/progress { Progress }
 import ./rules/puzzles { Puzzle }
 import ./rules/reached { Obstacle }
 import ./rules/world { Who, World }
+import ./saves/attempts
+import ./saves/last_opened
+import ./saves/scores
 import ./shelf
 import ./sound
 import ./words
@@ -21,27 +22,13 @@ const trial_story = "This is a trial of your draft, with no hints or scores."
 const made_story =
   "This one came from a workshop. Its par is its maker's best, so you may be able to beat it."
 
-live saved = storage.slot("twins-out-of-step", Progress(), from_text: progress.read_saved)
-
-// A link saves this as it loads, which mustn't undo a score that another tab is saving just then.
-live saved_choice = storage.slot("twins-out-of-step-opened", "")
-live last_opened = @saved_choice.found else @saved.value.last_opened
-
-// The moves of each puzzle's unfinished attempt, by its key. They're kept apart from the scores,
-// so that a save at every move can't put those at risk.
-live saved_routes = storage.slot(
-  "twins-out-of-step-attempts",
-  Map<Text, List<Move>>(),
-  on.outside_change: if not @is_trial and saved_route() != unfinished_route() { resume() },
-)
-
 // An original is one of the twelve, and a trial is the maker's play of his draft.
 pub type Source = original(Int) | made(Made) | trial(World)
 
 // What would come of using the gap that a trial has reached.
 pub type GapOffer = usable(Made) | unusable(Obstacle)
 
-pub var source = source_for(@last_opened)
+pub var source = source_for(last_opened.key)
 
 // The list may learn a shorter solution while a made puzzle is open.
 pub live puzzle: Puzzle = match @source {
@@ -106,12 +93,15 @@ fn as_puzzle(opened: Made) -> Puzzle {
 pub fn next_unsolved(after: Int) -> Int? {
   List
     .filled_by(puzzles.all.size, i => (after + i) % puzzles.all.size)
-    .first_where(index => index != after and fewest_moves(puzzles.all[index].title) is none)
+    .first_where(index => index != after and scores.best(puzzles.all[index].title) is none)
 }
 
-pub fn fewest_moves(puzzle_key: Str) -> Int? { @saved.value.fewest_moves.get(puzzle_key) }
+// This runs as the page opens too, which brings back the last visit's moves.
+task follow_saved_attempt {
+  restart on attempts.outside_changes
 
-task resume_last_visit { resume() }
+  if not @is_trial and saved_route() != unfinished_route() { resume() }
+}
 
 pub fn open(index: Int) {
   if bench.is_open or @source != :original(index) { switch_to(:original(index)) }
@@ -121,7 +111,7 @@ pub fn open_made(chosen: Made) { switch_to(:made(chosen)) }
 
 pub fn open_workshop() {
   bench.set_open(true)
-  @source = source_for(@last_opened)
+  @source = source_for(last_opened.key)
   resume()
 }
 
@@ -155,13 +145,13 @@ fn switch_to(take chosen: Source) {
   @source = chosen
   resume()
 
-  if @key is some(opened) { @saved_choice.set(opened) }
+  if @key is some(opened) { last_opened.set(opened) }
 }
 
 pub fn remove(unwanted: Made) {
   removed = collection.key(unwanted.draft.design)
-  @saved.change(it => it.forget(removed))
-  @saved_routes.change(it => _ = it.swap_remove(removed))
+  scores.forget(removed)
+  attempts.forget(removed)
   shelf.remove(unwanted.draft.design)
 }
 
@@ -174,7 +164,7 @@ task leave_removed_puzzle {
   open(0)
 }
 
-fn saved_route() -> List<Move> { @saved_routes.value.get(@key else return []) else [] }
+fn saved_route() -> List<Move> { attempts.route(@key else return []) }
 
 // After a reunion there's nothing to come back to, so the puzzle starts afresh next time.
 fn unfinished_route() -> List<Move> {
@@ -200,8 +190,7 @@ fn replay(route: [Move], may_reunite: Bool) {
 
 // This follows each change that the player makes to the attempt.
 fn end_turn() {
-  route = unfinished_route()
-  if copy @key is some(played) { @saved_routes.change(it => it[played] = copy route) }
+  if @key is some(played) { attempts.save(played, unfinished_route()) }
   begin_turn()
 }
 
@@ -210,8 +199,7 @@ fn record_score() {
   proved require @attempt.world.is_reunion()
 
   solved = copy @key else return bench.offer(Design.copy_of(@puzzle.start), @attempt.route())
-  move_count = @attempt.steps.size
-  @saved.change(it => it.record(solved, move_count))
+  scores.record(solved, @attempt.steps.size)
 }
 
 fn begin_turn() {

@@ -194,6 +194,9 @@ pub fn square(x: Int, y: Int) -> Text { css("[data-square='{x},{y}']") }
 
 pub fn text_of(tab: BrowserTab, selector: Str) -> Text { tab.texts(css(selector)).join(" | ") }
 
+// What the row of puzzles says about one of them.
+pub fn tip(tab: BrowserTab, number: Int) -> Text? { tab.attribute("Puzzle {number}", "data-tip") }
+
 pub fn news(tab: BrowserTab) -> Text { text_of(tab, "main [role=status]") }
 
 // Whether a piece such as "castor" or "star" is drawn on a square.

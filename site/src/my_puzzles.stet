@@ -4,6 +4,7 @@ import widgets/dialog
 import ./game
 import ./rules/collection
 import ./rules/made { Made }
+import ./saves/scores
 import ./share { Share }
 import ./shelf
 import ./words
@@ -40,7 +41,7 @@ view Row(puzzle: Made) {
       <small>"{design.decks.width()} × {design.decks.height()} · {words.gap(design.gap)}"</small>
       <small class="standing">
         "par {puzzle.par()}"
-        if game.fewest_moves(collection.key(design)) is some(best) { " · best {best}" }
+        if scores.best(collection.key(design)) is some(best) { " · best {best}" }
       </small>
     </div>
     <button

@@ -1,6 +1,7 @@
 // The row of puzzles. Any of them can be opened, so a hard one never blocks the rest.
 import ./game
 import ./rules/puzzles { Puzzle }
+import ./saves/scores
 import ./workshop/bench
 
 table Standing | label: Str {
@@ -10,7 +11,7 @@ table Standing | label: Str {
 }
 
 fn standing_in(puzzle: Puzzle) -> Standing {
-  best = game.fewest_moves(puzzle.title) else return :unsolved
+  best = scores.best(puzzle.title) else return :unsolved
   if best <= puzzle.par() { :at_par } else { :solved }
 }
 

@@ -7,18 +7,16 @@ import ./rules/collection
 import ./rules/design { Design }
 import ./rules/link
 import ./rules/made { Made }
-
-// A key is this and a link's code. Its value is the link's place, which links may share.
-const prefix = "twins-out-of-step-made/"
+import ./saves/storage_keys { link_prefix }
 
 // `codes` is the list as earlier versions saved it, which comes first. `overflow` has the links
 // that the browser refused a key, since a slot holds what it can't save, and tells the player.
 data Shelf is Json { codes: List<Text> = [], overflow: Map<Text, Int> = Map() }
 
-live saved = storage.slot("twins-out-of-step-made", Shelf {})
+live saved = storage.slot(storage_keys.other_links, Shelf {})
 
 var places = read_places()
-live other_tabs = storage.watch(prefix, on.outside_change: @places = read_places())
+live other_tabs = storage.watch(link_prefix, on.outside_change: @places = read_places())
 
 live arrivals = (
   @places.map((code, place) => (place, code))
@@ -36,7 +34,7 @@ fn opened(code: Str) -> Made? {
 fn read_places() -> Map<Text, Int> {
   var found = Map<Text, Int>()
   for key in Storage.keys(:local) {
-    code = key.strip_prefix(prefix) else continue
+    code = key.strip_prefix(link_prefix) else continue
 
     // A damaged place only moves its puzzle forward.
     found[code] = read_place(key) else 0
@@ -55,7 +53,7 @@ pub fn add(puzzle: Made) {
   if @places.has(code) { return }
 
   place = (@arrivals.last()?.0 else 0) + 1
-  if Storage.set(:local, prefix + code, "{place}") {
+  if Storage.set(:local, link_prefix + code, "{place}") {
     @places[code] = place
   } else {
     @saved.change(it => _ = it.overflow.get_or_insert(code, place))
@@ -71,7 +69,7 @@ pub fn remove(design: Design) {
   })
 
   for code, _ in read_places() {
-    if is_link_to(design, code) { _ = Storage.set(:local, prefix + code, none) }
+    if is_link_to(design, code) { _ = Storage.set(:local, link_prefix + code, none) }
   }
 
   @places = read_places()

@@ -4,12 +4,13 @@ import browser
 import storage
 import ./rules/journey { Journey }
 import ./rules/world { Who }
+import ./saves/storage_keys
 
 // A pentatonic scale in hertz, with a note for each rate from 0 to 4.
 const scale: List<F64> = [220.0, 261.63, 329.63, 392.0, 440.0]
 const fanfare: List<F64> = [523.25, 659.25, 783.99, 1046.5]
 
-live setting = storage.slot("twins-out-of-step-sound", true)
+live setting = storage.slot(storage_keys.sound, true)
 pub live is_on = @setting.value
 
 // A browser allows sound only after a click or a key press, so this is made for the first note.

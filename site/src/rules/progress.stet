@@ -1,33 +1,18 @@
-// What's remembered from one visit to the next. The twelve are known by their titles, and a made
+// The best scores. The twelve are known by their titles, and a made
 // puzzle by `collection.key`.
 import json { Json }
 
-// Other files can't write `fewest_moves`. They can only call `record`, or replace the whole value.
-// `last_opened` is only read, from the saves of earlier versions.
+// Other files can only change a score by `record` or `forget`, or by replacing the whole value.
+// `legacy_last_opened` is carried along, since a save from an earlier version may have no other.
 pub type Progress {
   pub readonly fewest_moves: Map<Text, Int> = Map(),
-  pub readonly last_opened: Text = "",
+  pub readonly legacy_last_opened: Text = "",
 }
   claim every _, best in @fewest_moves { best >= 1 }
 
-pub Progress is Json
+pub Progress is Json { legacy_last_opened as "last_opened" }
 
 pub fn Progress.new() -> Progress { Progress {} }
-
-// A JSON object, whose values may be anything.
-type Members = Map<Text, json.RawJson>
-
-// A damaged score is left out, since it would make the whole save unreadable.
-pub fn read_saved(text: Str) -> Progress? {
-  var saved = try json.try_decode<Members>(text)
-  if edit saved.get("fewest_moves") is some(member) {
-    var scores = try json.try_decode<Members>(member.text())
-    scores.retain((_, score) => json.try_decode<Int>(score.text()) is some(best) and best >= 1)
-    member = json.encode_raw(scores)
-  }
-
-  json.try_decode<Progress>(json.encode(saved))
-}
 
 pub fn Progress.record(edit self, key: Str, move_count: Int) {
   require move_count >= 1
@@ -46,7 +31,7 @@ pub fn Progress.record(edit self, key: Str, move_count: Int) {
     other == key or @fewest_moves.get(other) == (old @fewest_moves).get(other)
   }
 
-  claim @last_opened == old @last_opened
+  claim @legacy_last_opened == old @legacy_last_opened
 
   @fewest_moves[key] = min(move_count, @fewest_moves.get(key) else move_count)
 }

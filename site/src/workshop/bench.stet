@@ -9,16 +9,17 @@ import ../rules/grid { Direction, Square }
 import ../rules/made { Made }
 import ../rules/moves { Move }
 import ../rules/soundness
+import ../saves/storage_keys
 
 live saved = storage.slot(
-  "twins-out-of-step-draft",
+  storage_keys.draft,
   Draft.blank(),
   from_text: read_saved,
   on.outside_change: catch_up(),
 )
 
 // Each tab remembers for itself whether it's in the workshop.
-live presence = storage.slot("twins-out-of-step-workshop", false, area: :session)
+live presence = storage.slot(storage_keys.is_in_workshop, false, area: :session)
 
 pub live is_open = @presence.value
 pub live current = @saved.value
