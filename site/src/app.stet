@@ -10,7 +10,8 @@ import ./game
 import ./help { Help }
 import ./hint
 import ./layout { Layout }
-import ./my_puzzles { MyPuzzles }
+import ./my_puzzles
+import ./my_puzzles_dialog { MyPuzzlesDialog }
 import ./panels/chart { Chart }
 import ./panels/request { Request }
 import ./panels/timetable { Timetable }
@@ -29,8 +30,8 @@ import ./workshop/workshop { Workshop }
 claim never uses Progress.record except [game.record_score]
 
 // A score is only forgotten with its puzzle, and after a yes.
-claim never uses Progress.forget except [game.remove]
-claim before game.remove(_) { dialog.confirm returned true }
+claim never uses Progress.forget except [my_puzzles.remove]
+claim before my_puzzles.remove(_) { dialog.confirm returned true }
 
 // Tests forge links with `encode`. The page only writes one for a puzzle that has been checked.
 claim never uses link.encode except [link.write, link.open]
@@ -44,7 +45,7 @@ view Page() {
   >
     <Header/>
     if @is_building { <Workshop/> } else { <Game/> }
-    <MyPuzzles/>
+    <MyPuzzlesDialog/>
     <Arrival/>
     <dialog.ConfirmDialog/>
     <tooltips.Tooltips/>
@@ -65,7 +66,7 @@ view Header() {
       >
         <Icon name={icons.hammer}/>"Workshop"
       </button>
-      <button class="ghost" on.click={my_puzzles.show()}>
+      <button class="ghost" on.click={my_puzzles_dialog.show()}>
         <Icon name={icons.library}/><span>"My puzzles"</span>
       </button>
     </div>

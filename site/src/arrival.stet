@@ -2,9 +2,9 @@
 import router
 import widgets/dialog
 import ./game
+import ./my_puzzles
 import ./rules/link { Damaged }
 import ./rules/made { Flaw }
-import ./shelf
 
 pub view Arrival() {
   var refusal: Text? = none
@@ -28,7 +28,7 @@ pub view Arrival() {
       return
     }
 
-    shelf.add(puzzle)
+    my_puzzles.add(puzzle)
     game.open_made(puzzle)
   }
 

@@ -1,18 +1,18 @@
 // The game that's being played, and everything that a player can do to it.
 import extra/undo
-import ./rules/collection
+import ./my_puzzles
 import ./rules/design { Design }
 import ./rules/grid { Direction, Square }
 import ./rules/journey { Journey }
 import ./rules/made { Made }
 import ./rules/moves { Move }
+import ./rules/puzzle_key
 import ./rules/puzzles { Puzzle }
 import ./rules/reached { Obstacle }
 import ./rules/world { Who, World }
 import ./saves/attempts
 import ./saves/last_opened
 import ./saves/scores
-import ./shelf
 import ./sound
 import ./words
 import ./workshop/bench
@@ -33,7 +33,7 @@ pub var source = source_for(last_opened.key)
 // The list may learn a shorter solution while a made puzzle is open.
 pub live puzzle: Puzzle = match @source {
   :original(index) => puzzles.all[index]
-  :made(opened) => as_puzzle(shelf.find(opened.draft.design) else opened)
+  :made(opened) => as_puzzle(my_puzzles.find(opened.draft.design) else opened)
   :trial(start) => Puzzle { title: bench.current.title, story: trial_story, start, solution: [] }
 }
 
@@ -42,7 +42,7 @@ pub live is_trial = @source is :trial(_)
 // What the open puzzle's score and attempt are saved under. A trial has neither.
 pub live key: Text? = match @source {
   :original(index) => puzzles.all[index].title
-  :made(opened) => collection.key(opened.draft.design)
+  :made(opened) => puzzle_key.of_made(opened.draft.design)
   :trial(_) => none
 }
 
@@ -73,7 +73,8 @@ pub live gap_offer: GapOffer? = if @is_trial and @attempt.has_met_at_another_gap
 }
 
 fn source_for(wanted: Str) -> Source {
-  if shelf.listed.first_where(it => collection.key(it.draft.design) == wanted) is some(found) {
+  if my_puzzles.listed.first_where(it => puzzle_key.of_made(it.draft.design) == wanted)
+      is some(found) {
     return :made(found)
   }
 
@@ -148,18 +149,11 @@ fn switch_to(take chosen: Source) {
   if @key is some(opened) { last_opened.set(opened) }
 }
 
-pub fn remove(unwanted: Made) {
-  removed = collection.key(unwanted.draft.design)
-  scores.forget(removed)
-  attempts.forget(removed)
-  shelf.remove(unwanted.draft.design)
-}
-
 // It may have been removed in another tab.
 task leave_removed_puzzle {
   run while not bench.is_open
     and @source is :made(opened)
-    and shelf.find(opened.draft.design) is none
+    and my_puzzles.find(opened.draft.design) is none
 
   open(0)
 }

@@ -165,13 +165,15 @@ pub fn shared(tab: BrowserTab) -> Draft { link.open(shared_code(tab)).draft }
 
 pub fn titles_in(tab: BrowserTab) -> List<Text> {
   tab.click("My puzzles")
-  titles = tab.texts(css(".mine strong"))
+  titles = tab.texts(css(".my-puzzles strong"))
   tab.click("Close")
   titles
 }
 
 // Each title in My puzzles, with its par and best. The list has to be open.
-pub fn listing(tab: BrowserTab) -> Text { text_of(tab, ".mine strong, .mine .standing") }
+pub fn listing(tab: BrowserTab) -> Text {
+  text_of(tab, ".my-puzzles strong, .my-puzzles .standing")
+}
 
 // Removes the row that has this title, or this line under it. The list has to be open.
 pub fn remove_row(tab: BrowserTab, line: Str) {

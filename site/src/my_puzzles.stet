@@ -1,81 +1,29 @@
-// The list of puzzles that came by a link.
-import icons { Icon }
-import widgets/dialog
-import ./game
-import ./rules/collection
+// My puzzles, which lists each puzzle that came by a link.
+import ./rules/design { Design }
+import ./rules/link
 import ./rules/made { Made }
+import ./rules/my_puzzles as rules
+import ./rules/puzzle_key
+import ./saves/attempts
+import ./saves/links
 import ./saves/scores
-import ./share { Share }
-import ./shelf
-import ./words
 
-var is_open = false
+// Each code is checked again as it's read, so a bad one costs no other.
+pub live listed = rules.gather(links.codes.filter_map(opened))
 
-pub fn show() { @is_open = true }
-
-pub view MyPuzzles() {
-  if not @is_open { return }
-
-  <dialog.Dialog class="mine" aria-label="My puzzles" on.close={@is_open = false}>
-    <div class="top">
-      <h2>"My puzzles"</h2>
-      <button on.click={@is_open = false}>"Close"</button>
-    </div>
-    if shelf.listed.is_empty() {
-      <p class="empty">"There's nothing here yet. Open a puzzle's link, and it joins this list."</p>
-    }
-    <ul tabindex="-1">
-      for puzzle in shelf.listed key collection.key(puzzle.draft.design) { <Row puzzle={puzzle}/> }
-    </ul>
-  </dialog.Dialog>
+fn opened(code: Str) -> Made? {
+  some(link.open(code)) catch _ { none }
 }
 
-view Row(puzzle: Made) {
-  var is_sharing = false
+pub fn find(design: Design) -> Made? { @listed[try rules.position(@listed, design)] }
 
-  design = puzzle.draft.design
+pub fn add(puzzle: Made) { links.add(link.write(puzzle)) }
 
-  <li>
-    <div class="about">
-      <strong>{puzzle.draft.title}</strong>
-      <small>"{design.decks.width()} × {design.decks.height()} · {words.gap(design.gap)}"</small>
-      <small class="standing">
-        "par {puzzle.par()}"
-        if scores.best(collection.key(design)) is some(best) { " · best {best}" }
-      </small>
-    </div>
-    <button
-      on.click={
-        game.open_made(puzzle)
-        @is_open = false
-      }
-    >
-      "Open"
-    </button>
-    <button class="ghost icon" aria-label="Share" data-tip="Share" on.click={@is_sharing = true}>
-      <Icon name={icons.share_2}/>
-    </button>
-    <button
-      class="ghost icon"
-      aria-label="Remove"
-      data-tip="Remove"
-      on.click={ask_to_remove(puzzle)}
-    >
-      <Icon name={icons.trash_2}/>
-    </button>
-  </li>
-  if @is_sharing { <Share puzzle={puzzle} on.close={@is_sharing = false}/> }
-}
-
-action ask_to_remove(puzzle: Made) {
-  skip if running
-
-  is_sure = await dialog.confirm(
-    "Remove “{puzzle.draft.title}”?",
-    detail: "Your score and your attempt go with it.",
-    accept: "Remove it",
-    is_destructive: true,
-  )
-
-  if is_sure { game.remove(puzzle) }
+// Its score and its attempt go with it, and so does every link to it.
+pub fn remove(unwanted: Made) {
+  design = unwanted.draft.design
+  key = puzzle_key.of_made(design)
+  scores.forget(key)
+  attempts.forget(key)
+  links.remove_where(code => opened(code)?.draft.design == design)
 }

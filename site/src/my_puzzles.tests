@@ -1,75 +1,72 @@
-import test_tabs { css, in_row, open_tab, role, wait }
-import ./helpers {
-  address_of, everything_saved, listing, open_link, open_muted, play, remove_row, text_of,
-}
+import test_tabs { BrowserTab }
+import ./helpers { address_of, new_draft, open_muted, play, remove_puzzle, text_of }
+import ./rules/draft { Draft }
 import ./rules/examples { corridor }
+import ./rules/puzzles
 
 with test_tabs
 
-test "an empty list says how to fill it" {
+// All three have one title, and the first two have one start too.
+table Namesake | letters: Str {
+  original     | "rrll"
+  exact_copy   | "rrll"
+  other        | "rrRR"
+}
+
+fn Namesake.draft(self) -> Draft {
+  first = puzzles.all[0]
+  if self == :other { return corridor(@letters, title: first.title, gap: 2) }
+  Draft { title: first.title, design: Design.copy_of(first.start), solution: first.solution }
+}
+
+type Action = begin(Namesake) | solve(Namesake) | remove(Namesake) | solve_in_trial
+type Actions = List<Action> where it.size <= 5
+
+data Standing { is_begun: Bool = false, is_solved: Bool = false }
+
+fn visit(tab: BrowserTab, puzzle: Namesake) {
+  if puzzle == :original { tab.click("Puzzle 1") } else { tab.visit(address_of(puzzle.draft())) }
+}
+
+fn take_action(tab: BrowserTab, edit model: Map<Namesake, Standing>, action: Action) {
+  match action {
+    :begin(puzzle) | :solve(puzzle) => {
+      is_begun = action is :begin(_)
+      visit(tab, puzzle)
+      tab.press("r")
+      play(tab, if is_begun { "r" } else { puzzle.letters })
+      edit standing = model.get_or_insert(puzzle, Standing {})
+      standing = Standing { is_begun, is_solved: standing.is_solved or not is_begun }
+    }
+    :remove(:original) => {}
+    :remove(puzzle) => {
+      visit(tab, puzzle)
+      about = if puzzle == :other { "5 × 1 · Castor 2" } else { "7 × 5 · Castor 4" }
+      remove_puzzle(tab, "{about} ticks older")
+      model[puzzle] = Standing {}
+    }
+    :solve_in_trial => {
+      tab.click("Workshop")
+      tab.click("Try it")
+      play(tab, "rrll")
+    }
+  }
+}
+
+test "nothing done to one puzzle or the draft changes another's score or attempt" (
+  actions: Actions,
+) {
+  set_time_limit(10m)
   tab = open_muted(1)
-  tab.click("My puzzles")
-  expect tab.has_text(role(:dialog), "There's nothing here yet.")
-}
-
-test "a puzzle is listed once, with its first title and its shorter solution" {
-  tab = open_link(corridor())
-  play(tab, "rrll")
-  wait(1s)
-  tab.click(css(".reunion button", text: "My puzzles"))
-  expect listing(tab) == "Corridor | par 6 · best 4"
-  tab.click("Close")
-
-  tab.visit(address_of(corridor("rrll", title: "Hall")))
-  expect text_of(tab, "main h2, .tally") == "Corridor | Move 0 · par 4 · best 4"
-  tab.visit(address_of(corridor()))
-  tab.click("My puzzles")
-  expect listing(tab) == "Corridor | par 4 · best 4"
-
-  tab.click(in_row("Corridor", "Share"))
-  tab.click("Copy link")
-  expect tab.is_visible("Copied.") and tab.copied() == tab.value("Link")
-  expect tab.value("Link").starts_with("http")
-  expect tab.value("Link").ends_with(address_of(corridor("rrll")))
-}
-
-test "a puzzle of the same title keeps its own score and attempt" {
-  tab = open_link(corridor("rrll"))
-  play(tab, "rrll")
-  tab.press("z")
-  tab.visit(address_of(corridor("rrRR", gap: 2)))
-  play(tab, "r")
-  tab.click("My puzzles")
-  expect listing(tab) == "Corridor | par 4 · best 4 | Corridor | par 4"
-  remove_row(tab, "par 4 · best 4")
-  expect listing(tab) == "Corridor | par 4"
+  tab.click("Workshop")
+  new_draft(tab, "Copy of The Twin Paradox")
+  var model = Map<Namesake, Standing>()
+  for action in actions { take_action(tab, edit model, action) }
   tab.reload()
-  expect text_of(tab, ".tally") == "Move 1 · par 4"
-  play(tab, "rRR")
-  expect text_of(tab, ".age") == "15 | 13"
-
-  // The first one's score and attempt went with it.
-  tab.visit(address_of(corridor()))
-  expect text_of(tab, ".tally") == "Move 0 · par 6"
-}
-
-test "nothing is removed without a yes" {
-  tab = open_link(corridor())
-  play(tab, "r")
-  before = everything_saved(tab)
-  tab.click("My puzzles")
-  tab.click(in_row("Corridor", "Remove"))
-  tab.click("Cancel")
-  expect everything_saved(tab) == before
-}
-
-test "every tab leaves a puzzle that's removed, and nothing of it stays saved" {
-  first = open_link(corridor())
-  play(first, "rrll")
-  first.press("z")
-  second = open_tab("/")
-  second.click("My puzzles")
-  remove_row(second, "Corridor")
-  for tab in [first, second] { expect text_of(tab, "main h2") == "The Twin Paradox" }
-  expect not everything_saved(first).any((key, text) => key.contains("/") or text.contains("#"))
+  for puzzle in Namesake.all {
+    standing = model.get(puzzle) else Standing {}
+    best = if standing.is_solved { " · best 4" } else { "" }
+    visit(tab, puzzle)
+    expect text_of(tab, ".tally") == "Move {Int(standing.is_begun)} · par 4{best}"
+  }
 }

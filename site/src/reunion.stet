@@ -2,7 +2,7 @@
 import widgets/dialog
 import ./board/twin { Portrait }
 import ./game
-import ./my_puzzles
+import ./my_puzzles_dialog
 import ./panels/chart { Chart }
 import ./rules/puzzles
 import ./rules/world { Who }
@@ -61,7 +61,7 @@ pub view Reunion() {
           autofocus
           on.click={
             @is_open = false
-            my_puzzles.show()
+            my_puzzles_dialog.show()
           }
         >
           "My puzzles"

@@ -1,5 +1,4 @@
-// The best scores. The twelve are known by their titles, and a made
-// puzzle by `collection.key`.
+// The best scores, by the keys of puzzle_key.stet.
 import json { Json }
 
 // Other files can only change a score by `record` or `forget`, or by replacing the whole value.

@@ -1,8 +1,9 @@
 // What players already have in their browsers. It's written out as the page saved it, and not made
 // by today's code, so that a change to a key or a format fails here.
 import test_tabs { BrowserTab, open_blank_tab }
-import ../helpers { listing, play, remove_puzzle, shared, text_of, titles_in }
+import ../helpers { address_of, listing, play, remove_puzzle, shared, text_of, titles_in }
 import ../rules/examples { corridor }
+import ../rules/puzzle_key
 
 with test_tabs
 
@@ -82,4 +83,31 @@ test "the puzzle that an old save had open stays open once it has been solved" {
   play(tab, "RRRRRD")
   tab.reload()
   expect text_of(tab, "main h2, .tally") == "Heavy Lifting | Move 0 · par 6 · best 6"
+}
+
+test "scores and attempts from before the workshop stay" {
+  tab = open_browser([
+    ("twins-out-of-step", `{"fewest_moves":{"Heavy Lifting":8},"last_opened":"Heavy Lifting"}`),
+    ("twins-out-of-step-attempts", `{"Heavy Lifting":[{"who":"castor","direction":"right"}]}`),
+  ])
+
+  tab.click("Sound")
+  expect text_of(tab, ".tally") == "Move 1 · par 6 · best 8"
+  tab.visit(address_of(corridor(title: "Heavy Lifting")))
+  play(tab, "rrll")
+  tab.click("Puzzle 2")
+  expect text_of(tab, ".tally") == "Move 1 · par 6 · best 8"
+}
+
+// An old list, for the tests of several tabs. It has Hall with a best of 4, and then Corridor,
+// which is open at move 2.
+pub fn saves_with_an_old_list() -> Map<Text, Text> {
+  hall_key = puzzle_key.of_made(corridor(gap: 2).design)
+  right = `{"who":"pollux","direction":"right"}`
+  var saves = Map<Text, Text>()
+  saves["twins-out-of-step-made"] = "\{\"codes\":[\"{hall_code}\",\"{corridor_code}\"]}"
+  saves["twins-out-of-step"] =
+    "\{\"fewest_moves\":\{\"{hall_key}\":4},\"last_opened\":\"{corridor_key}\"}"
+  saves["twins-out-of-step-attempts"] = "\{\"{corridor_key}\":[{right},{right}]}"
+  saves
 }

@@ -15,7 +15,7 @@ pub const last_opened = "twins-out-of-step-opened"
 // Each link of My puzzles is saved under this and its code. The value is its place in the list.
 pub const link_prefix = "twins-out-of-step-made/"
 
-// The links that have no key of their own.
+// The links that have no key of their own. See links.stet, for both.
 pub const other_links = "twins-out-of-step-made"
 
 // The workshop's `Draft`. See workshop/bench.stet.

@@ -3,12 +3,12 @@ import icons { Icon }
 import widgets/menus
 import ../controls { Bar, Tool }
 import ../layout { Layout }
+import ../my_puzzles
 import ../rules/design { Design }
 import ../rules/draft { Draft }
 import ../rules/edits
 import ../rules/puzzles
 import ../rules/world { World }
-import ../shelf
 import ../words
 import ./bench
 import ./palette { Palette }
@@ -63,8 +63,8 @@ view NewDraft() {
     for puzzle in puzzles.all key puzzle.title {
       <CopyItem title={puzzle.title} start={puzzle.start}/>
     }
-    if not shelf.listed.is_empty() { <hr/> }
-    for i, puzzle in shelf.listed key i {
+    if not my_puzzles.listed.is_empty() { <hr/> }
+    for i, puzzle in my_puzzles.listed key i {
       <CopyItem title={puzzle.draft.title} start={puzzle.start}/>
     }
   </menus.Menu>

@@ -1,4 +1,4 @@
-.mine { width: min(34rem, 100vw - 1.5rem); max-width: none }
+.my-puzzles { width: min(34rem, 100vw - 1.5rem); max-width: none }
 .top { display: flex; align-items: center; justify-content: space-between }
 h2 { margin: 0; font: 1.75rem var(--font-heading) }
 

@@ -1,8 +1,6 @@
-// The made puzzles that a player has opened, oldest first.
+// How the links that a player has opened make the list in My puzzles, oldest first.
 import ./design { Design }
-import ./link
 import ./made { Made }
-import ./puzzles
 
 // Puzzles that differ only in title or solution are the same puzzle.
 pub fn position(listed: [Made], design: Design) -> Size? {
@@ -49,14 +47,4 @@ pub fn gather(opened: [Made]) -> List<Made> {
   var listed = List<Made>()
   for puzzle in opened { add(edit listed, puzzle) }
   listed
-}
-
-// What a made puzzle's score and attempt are saved under. It spells out the whole design.
-pub fn key(design: Design) -> Text { "#{link.design_code(design)}" }
-
-pub proof fn each_puzzle_has_a_key_of_its_own(a: Design, b: Design) {
-  claim if key(a) == key(b) { a == b }
-  claim every original in puzzles.all { key(a) != original.title }
-
-  link.no_two_designs_share_a_code(a, b)
 }
