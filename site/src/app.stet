@@ -12,6 +12,7 @@ import ./hint
 import ./layout { Layout }
 import ./my_puzzles
 import ./my_puzzles_dialog { MyPuzzlesDialog }
+import ./navigation
 import ./panels/chart { Chart }
 import ./panels/request { Request }
 import ./panels/timetable { Timetable }
@@ -23,11 +24,12 @@ import ./saves/scores
 import ./sound
 import ./workshop/bench
 import ./workshop/keys
+import ./workshop/use_gap { UseGap }
 import ./workshop/verdict { Verdict }
 import ./workshop/workshop { Workshop }
 
 // Whatever handler is added later, only the function that needs a reunion can call `record`.
-claim never uses Progress.record except [game.record_score]
+claim never uses Progress.record except [game.record_reunion]
 
 // A score is only forgotten with its puzzle, and after a yes.
 claim never uses Progress.forget except [my_puzzles.remove]
@@ -37,14 +39,12 @@ claim before my_puzzles.remove(_) { dialog.confirm returned true }
 claim never uses link.encode except [link.write, link.open]
 
 view Page() {
-  live is_building = bench.is_open and not game.is_trial
-
   <div
     class="page dark"
-    on.keydown={if @is_building { keys.press(event) } else { commands.press(event) }}
+    on.keydown={if navigation.is_building { keys.press(event) } else { commands.press(event) }}
   >
     <Header/>
-    if @is_building { <Workshop/> } else { <Game/> }
+    if navigation.is_building { <Workshop/> } else { <Game/> }
     <MyPuzzlesDialog/>
     <Arrival/>
     <dialog.ConfirmDialog/>
@@ -62,7 +62,7 @@ view Header() {
       <button
         class="ghost"
         aria-current={if bench.is_open { "true" }}
-        on.click={game.open_workshop()}
+        on.click={navigation.open_workshop()}
       >
         <Icon name={icons.hammer}/>"Workshop"
       </button>
@@ -89,22 +89,32 @@ view Header() {
 
 fn tally() -> Text {
   move = "Move {game.attempt.steps.size}"
-  best = scores.best(game.key else return move).map(count => " · best {count}") else ""
+  :chosen(played) = game.source else return move
+  best = scores.best(played.key()).map(count => " · best {count}") else ""
   "{move} · par {game.puzzle.par()}{best}"
 }
 
 view Game() {
+  // Each puzzle gets a board of its own, so that its pieces don't slide in from the last one's.
+  live board_key: Text = match game.source {
+    :chosen(it) => it.key()
+    :trial(_) => "trial"
+  }
+
   <Layout title={game.puzzle.title} tally={tally()} story={game.puzzle.story}>
     view board() {
       <Board
-        key={game.key}
+        key={@board_key}
         journey={game.attempt}
         selected={game.selected}
         suggestion={hint.move}
         on.pick={game.pick(value)}
       />
     }
-    view controls() { <Controls/> }
+    view controls() {
+      <Controls/>
+      if game.is_trial { <UseGap/> }
+    }
     view lead() {
       <Request world={game.attempt.world} selected={game.selected} on.select={game.select(value)}/>
     }

@@ -1,8 +1,8 @@
 // Opens the link in the page's address, or says why it can't.
 import router
 import widgets/dialog
-import ./game
 import ./my_puzzles
+import ./navigation
 import ./rules/link { Damaged }
 import ./rules/made { Flaw }
 
@@ -29,7 +29,7 @@ pub view Arrival() {
     }
 
     my_puzzles.add(puzzle)
-    game.open_made(puzzle)
+    navigation.open_made(puzzle)
   }
 
   sentence = @refusal else return

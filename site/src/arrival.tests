@@ -1,4 +1,4 @@
-import test_tabs { BrowserTab, css, open_tab, role, wait }
+import test_tabs { css, role, wait }
 import ./helpers { address_of, everything_saved, news, open_link, open_muted, play, text_of }
 import ./rules/design { Design }
 import ./rules/draft { Draft }

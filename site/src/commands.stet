@@ -3,6 +3,7 @@ import widgets/shortcuts { Command }
 import ./game
 import ./hint
 import ./rules/grid { Direction }
+import ./workshop/use_gap
 
 pub type Action = step(Direction) | switch_twin | undo | redo | start_over | hint | use_gap
 
@@ -30,6 +31,6 @@ pub fn press(event: KeyEvent) {
     :redo => game.redo_move()
     :start_over => game.start_over()
     :hint => hint.ask()
-    :use_gap => game.use_gap()
+    :use_gap => use_gap.accept()
   }
 }

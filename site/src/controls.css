@@ -5,10 +5,6 @@
 .buttons > :global(button) { touch-action: manipulation }
 .switch { border-color: var(--twin); color: var(--twin) }
 kbd { background: #ffffff14; border-color: transparent; color: var(--faint-ink) }
-
-.offer { display: flex; align-items: center; justify-content: center; gap: 0.75rem; min-height: 2.5rem }
-.offer > :global(button) { flex: none }
-.offer p { margin: 0; color: var(--faint-ink); font-size: 0.8rem; line-height: 1.25 }
 .primary kbd { color: inherit }
 
 @media (max-width: 40rem) {

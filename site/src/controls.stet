@@ -37,30 +37,6 @@ pub view Controls() {
       </Tool>
     }
   </Bar>
-  if game.is_trial { <UseGap/> }
-}
-
-// This row is there all through a trial, so that the board and the buttons hold still.
-view UseGap() {
-  <div class="offer" aria-live="polite">
-    if game.gap_offer is some(offer) {
-      <Tool
-        label="Use this gap"
-        shortcut="G"
-        class.primary={offer is :usable(_)}
-        aria-disabled={offer is :unusable(_)}
-        on.click={game.use_gap()}
-      >
-        <Icon name={icons.check}/>
-      </Tool>
-      match offer {
-        :unusable(obstacle) => <p>"This gap can't be used, since {words.obstacle(obstacle)}."</p>
-        :usable(solved) => if solved.par() < game.attempt.steps.size {
-          <p>"They first met with this gap at move {solved.par()}, so the trial will end there."</p>
-        }
-      }
-    }
-  </div>
 }
 
 pub view Bar(news: Str, complaint: Text?, children: view()) {

@@ -1,11 +1,12 @@
 import test_tabs { BrowserTab, css, open_tab }
 import ./helpers { open_muted, play, play_moves, text_of }
+import ./rules/puzzles { Puzzle }
 import ./rules/world { World }
 
 with test_tabs
 
 // Puzzles 1 and 2 are short enough to be solved often, and 6 has a star and a shuttle to restore.
-table Choice | number: Int {
+table Sample | number: Int {
   paradox    | 1
   lifting    | 2
   ferry      | 6
@@ -18,7 +19,7 @@ type Action =
   | undo
   | redo
   | start_over
-  | open(Choice)
+  | open(Sample)
   | reload
   | move_in_another_tab(Move)
 
@@ -88,9 +89,9 @@ fn take_action(tab: BrowserTab, edit model: Model, action: Action) {
       tab.press("r")
       if not model.played.is_empty() { model.change_to([]) }
     }
-    :open(choice) => {
-      tab.click("Puzzle {choice.number}")
-      if choice.number != model.number { model.come_back_to(choice.number) }
+    :open(sample) => {
+      tab.click("Puzzle {sample.number}")
+      if sample.number != model.number { model.come_back_to(sample.number) }
     }
     :reload => {
       tab.reload()

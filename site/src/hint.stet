@@ -58,8 +58,9 @@ pub action ask() {
 
   if game.is_won { return }
 
-  // A trial has no key, and no hints.
-  key = copy game.key else return
+  // A trial has no hints.
+  :chosen(asked_about) = game.source else return
+  key = asked_about.key()
   played = game.attempt.route()
   route = closest_route(key, played)
   followed = shared_length(route.moves, played)

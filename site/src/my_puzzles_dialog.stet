@@ -1,8 +1,8 @@
 // Shows My puzzles, to open, share or remove one.
 import icons { Icon }
 import widgets/dialog
-import ./game
 import ./my_puzzles
+import ./navigation
 import ./rules/made { Made }
 import ./rules/puzzle_key
 import ./saves/scores
@@ -48,7 +48,7 @@ view Row(puzzle: Made) {
     </div>
     <button
       on.click={
-        game.open_made(puzzle)
+        navigation.open_made(puzzle)
         @is_open = false
       }
     >

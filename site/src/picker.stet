@@ -1,8 +1,7 @@
 // The row of puzzles. Any of them can be opened, so a hard one never blocks the rest.
-import ./game
+import ./navigation
 import ./rules/puzzles { Puzzle }
 import ./saves/scores
-import ./workshop/bench
 
 table Standing | label: Str {
   unsolved     | "not solved yet"
@@ -22,9 +21,9 @@ pub view Picker() {
       <button
         class="plain {standing.name}"
         aria-label="Puzzle {index + 1}"
-        aria-current={if game.source == :original(index) and not bench.is_open { "true" }}
+        aria-current={if navigation.is_showing(index) { "true" }}
         data-tip="{puzzle.title}: {standing.label}"
-        on.click={game.open(index)}
+        on.click={navigation.open_original(index)}
       >
         "{index + 1}"
       </button>

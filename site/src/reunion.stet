@@ -1,8 +1,10 @@
 // What a player sees on solving a puzzle.
 import widgets/dialog
 import ./board/twin { Portrait }
+import ./choice
 import ./game
 import ./my_puzzles_dialog
+import ./navigation
 import ./panels/chart { Chart }
 import ./rules/puzzles
 import ./rules/world { Who }
@@ -42,20 +44,22 @@ pub view Reunion() {
     </p>
     <p class="score">{score()}</p>
     <Chart journey={game.attempt}/>
-    if game.source is :original(solved) and game.next_unsolved(solved) is none {
+    if game.source is :chosen(:original(solved)) and choice.next_unsolved(solved) is none {
       <p class="score">"You've solved all {puzzles.all.size} puzzles."</p>
     }
     <div class="choices" class.paired={game.is_trial}>
       <button on.click={@is_open = false}>"See the board"</button>
       <button on.click={game.start_over()}>"Play again"</button>
-      if game.source is :original(solved) and game.next_unsolved(solved) is some(index) {
-        <button class="primary" autofocus on.click={game.open(index)}>"Next puzzle"</button>
+      if game.source is :chosen(:original(solved)) and choice.next_unsolved(solved) is some(index) {
+        <button class="primary" autofocus on.click={navigation.open_original(index)}>
+          "Next puzzle"
+        </button>
       }
       if game.is_trial {
-        <button on.click={game.open_workshop()}>"Keep building"</button>
+        <button on.click={navigation.open_workshop()}>"Keep building"</button>
         <ShareButton/>
       }
-      if game.source is :made(_) {
+      if game.source is :chosen(:made(_)) {
         <button
           class="primary"
           autofocus

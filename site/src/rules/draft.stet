@@ -45,7 +45,7 @@ pub fn Draft.apply(edit self, change: Edit) -> Bool {
 }
 
 // Keeps a route that solved `solved`, if that's still the design and the route is the best so far.
-pub fn Draft.offer(edit self, solved: Design, route: [Move]) {
+pub fn Draft.keep_solution(edit self, solved: Design, route: [Move]) {
   claim identical(self, Draft { ..old self, solution: @solution })
   claim @solution == old @solution or (solved == @design and @solution == route)
   claim not @was_edited_since(old self)

@@ -19,10 +19,10 @@ test "an edit withdraws the solution, unless it changes nothing" {
 test "the shortest solution of up to 200 moves is kept, and only for its own design" {
   var draft = corridor("")
   for (offered, kept) in [(201, 0), (200, 200), (6, 6), (8, 6), (0, 6), (4, 4)] {
-    draft.offer(corridor().design, route("r".repeat(offered)))
+    draft.keep_solution(corridor().design, route("r".repeat(offered)))
     expect draft.solution.size == kept
   }
 
-  draft.offer(corridor(gap: 2).design, route("r"))
+  draft.keep_solution(corridor(gap: 2).design, route("r"))
   expect draft.solution.size == 4
 }

@@ -101,8 +101,8 @@ pub fn replace_with(next: Draft) {
 }
 
 // Finding a solution isn't an edit, so there's nothing to undo.
-pub fn offer(solved: Design, route: [Move]) {
-  @saved.change(it => it.offer(solved, route))
+pub fn keep_solution(solved: Design, route: [Move]) {
+  @saved.change(it => it.keep_solution(solved, route))
   catch_up()
 }
 
@@ -118,7 +118,7 @@ pub fn redo_edit() {
 
 // Undoing a new title mustn't lose a solution that was found since.
 fn restore(take next: Draft) {
-  next.offer(@current.design, @current.solution)
+  next.keep_solution(@current.design, @current.solution)
   @complaint = none
   save(next)
 }

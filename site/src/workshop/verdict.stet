@@ -1,22 +1,26 @@
 // Whether the draft can be tried and shared, and the buttons that do so.
 import icons { Icon }
 import ../game
+import ../navigation
 import ../rules/draft { longest_solution }
 import ../rules/made { Made }
 import ../share { Share }
 import ./bench
+import ./trial
 
 // The buttons come first, so that they hold still as faults come and go.
 pub view Verdict() {
   <section class="panel">
     <div class="choices">
       if game.is_trial {
-        <button on.click={game.open_workshop()}><Icon name={icons.hammer}/>"Keep building"</button>
+        <button on.click={navigation.open_workshop()}>
+          <Icon name={icons.hammer}/>"Keep building"
+        </button>
       } else {
         <button
           class.primary={bench.shareable is none}
           aria-disabled={not bench.faults.is_empty()}
-          on.click={game.try_draft()}
+          on.click={trial.begin()}
         >
           <Icon name={icons.play}/>"Try it"
         </button>

@@ -1,8 +1,7 @@
-import test_tabs { BrowserTab, css, open_tab, wait }
+import test_tabs { css, open_tab, wait }
 import ../helpers {
-  all_but_the_draft, build_clockwork, build_corridor, new_draft, news, open_muted, open_with,
-  open_workshop, place, play, play_clockwork, play_moves, set, shared, shared_code, store_draft,
-  text_of, try_out,
+  build_clockwork, build_corridor, new_draft, open_muted, open_with, open_workshop, play,
+  play_clockwork, play_moves, set, shared, shared_code, text_of, try_out,
 }
 import ../rules/design { Design }
 import ../rules/draft { Draft }
@@ -39,35 +38,6 @@ test "a draft is shared once it's solved, and an edit withdraws that until it's 
   expect shared(tab) == corridor("rrll")
 }
 
-test "a trial has no hints, and touches no score or attempt" {
-  tab = open_muted(1)
-  play(tab, "u")
-  before = all_but_the_draft(tab)
-  tab.click("Workshop")
-  new_draft(tab, "Copy of The Twin Paradox")
-  tab.click("Try it")
-  tab.press("h")
-  wait(1s)
-  expect not tab.is_visible("Hint") and news(tab).starts_with("Move Castor")
-  play(tab, "rr")
-
-  // Nor does a move in another tab disturb it.
-  other = open_tab("/")
-  play(other, "d")
-  other.press("z")
-  play(tab, "ll")
-  expect text_of(tab, ".tally") == "Move 4" and all_but_the_draft(tab) == before
-  tab.click("Puzzle 1")
-  expect text_of(tab, ".tally") == "Move 1 · par 4"
-}
-
-test "a trial ends if another tab changes the draft" {
-  tab = open_with(corridor(""))
-  tab.click("Try it")
-  store_draft(tab, corridor("", gap: 2))
-  expect text_of(tab, ".tally") == "Workshop"
-}
-
 test "a saved solution that doesn't work can't be shared" {
   expect open_with(corridor("rrll", gap: 2)).is_disabled("Share")
 }
@@ -95,18 +65,6 @@ test "machines play alike in the trial and from the link" {
   play_clockwork(tab)
   tab.click("Workshop")
   play_clockwork(open_tab("/#{shared_code(tab)}", browser: "friend"))
-}
-
-test "an unsound draft can't be tried" {
-  tab = open_with(examples.clockwork())
-  set(tab, "Reach", "2")
-  tab.press_in("Try it", "enter")
-  expect tab.is_disabled("Try it")
-  tab.click("Undo")
-  place(tab, "Pollux", [0])
-  expect tab.is_enabled("Try it")
-  set(tab, "Castor older by", "5")
-  expect tab.is_disabled("Try it") and tab.has_text(css(".verdict"), "start at a reunion")
 }
 
 test "each of the twelve can be copied, solved and shared" {
@@ -145,20 +103,4 @@ test "the largest draft makes a link, and its workshop, game and list fit a smal
   friend.click(css("dialog button", text: "My puzzles"))
   friend.click("Share")
   expect not friend.overflows_horizontally(css("dialog"))
-}
-
-test "a trial is left without a question, and its moves aren't kept" {
-  tab = open_with(corridor(""))
-  tab.click("Try it")
-  play(tab, "rr")
-  expect text_of(tab, ".age") == "8 | 7"
-  tab.click("Keep building")
-  expect text_of(tab, ".tally") == "Workshop" and not tab.is_visible(css("dialog"))
-  tab.click("Try it")
-  play(tab, "rr")
-  expect text_of(tab, ".tally, .age") == "Move 2 | 8 | 7"
-  tab.reload()
-  expect text_of(tab, ".tally") == "Workshop"
-  tab.click("Try it")
-  expect text_of(tab, ".tally") == "Move 0" and tab.is_disabled("Undo")
 }

@@ -1,13 +1,13 @@
 import test_tabs { BrowserTab, css, open_tab, wait }
-import ./helpers {
+import ../helpers {
   address_of, all_but_the_draft, build_clockwork, everything_saved, news, open_muted,
   open_second_workshop, open_with, play, play_moves, saved_draft, set, shared, shared_code, square,
   store_draft, text_of, try_out,
 }
-import ./rules/design { Design }
-import ./rules/draft { Draft }
-import ./rules/examples { clockwork, corridor, largest }
-import ./rules/sketch { sketch }
+import ../rules/design { Design }
+import ../rules/draft { Draft }
+import ../rules/examples { clockwork, corridor, largest }
+import ../rules/sketch { sketch }
 
 with test_tabs
 
