@@ -4,11 +4,11 @@ import widgets/dialog
 import widgets/tooltips
 import ./arrival { Arrival }
 import ./board/board { Board }
-import ./commands
 import ./controls { Controls }
 import ./game
 import ./help { Help }
 import ./hint
+import ./keyboard
 import ./layout { Layout }
 import ./my_puzzles
 import ./my_puzzles_dialog { MyPuzzlesDialog }
@@ -23,7 +23,6 @@ import ./rules/progress { Progress }
 import ./saves/scores
 import ./sound
 import ./workshop/bench
-import ./workshop/keys
 import ./workshop/use_gap { UseGap }
 import ./workshop/verdict { Verdict }
 import ./workshop/workshop { Workshop }
@@ -39,10 +38,7 @@ claim before my_puzzles.remove(_) { dialog.confirm returned true }
 claim never uses link.encode except [link.write, link.open]
 
 view Page() {
-  <div
-    class="page dark"
-    on.keydown={if navigation.is_building { keys.press(event) } else { commands.press(event) }}
-  >
+  <div class="page dark" on.keydown={keyboard.hear(event)}>
     <Header/>
     if navigation.is_building { <Workshop/> } else { <Game/> }
     <MyPuzzlesDialog/>

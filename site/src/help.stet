@@ -4,7 +4,7 @@ import widgets/shortcuts
 import ./board/machine_sprites { Countdown, GateSprite, ShuttleSprite, TreeSprite }
 import ./board/star { StarSprite }
 import ./board/tile { Tile }
-import ./commands
+import ./keyboard
 import ./rules/draft
 import ./rules/gravity { StarKind }
 import ./rules/grid { Square }
@@ -26,7 +26,7 @@ pub view Help(on.close) {
       <Gravity/>
       <Machines/>
     </div>
-    <shortcuts.Sheet class="keys" commands={commands.all}/>
+    <shortcuts.Sheet class="keys" commands={keyboard.game_commands}/>
     <Making/>
   </dialog.Dialog>
 }

@@ -3,18 +3,18 @@ import ../board/machine_sprites { GateSprite, ShuttleSprite, TreeSprite }
 import ../board/star { StarSprite }
 import ../board/tile { Tile }
 import ../board/twin { TwinSprite }
+import ../keyboard
 import ../rules/edits { Tool }
 import ../rules/grid { Square }
 import ../rules/machines { Gate, Shuttle, Tree }
 import ../rules/world { Twin }
 import ./bench
-import ./keys
 import ./plan { Space }
 
 pub view Palette() {
   <div class="palette" role="group" aria-label="Tools">
     for tool in Tool.all {
-      shortcut = keys.key_for(tool).upper_ascii()
+      shortcut = keyboard.key_for(tool).upper_ascii()
       <button
         class="plain"
         aria-label={tool.label}

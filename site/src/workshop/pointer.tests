@@ -1,12 +1,12 @@
 import test_tabs { BrowserTab, css, open_blank_tab, wait }
 import ../helpers { open_with, open_workshop, place, saved_draft, square, store_draft, text_of }
+import ../keyboard
+import ../rules/design { Design }
 import ../rules/draft { Draft }
 import ../rules/edits { Edit, Tool }
 import ../rules/examples { corridor }
 import ../rules/grid { Square }
 import ../rules/sketch { sketch }
-import ./keys
-import ../rules/design { Design }
 
 with test_tabs
 
@@ -256,7 +256,7 @@ fn make(tab: BrowserTab, gesture: Gesture) {
     tab.pointer_down()
   }
 
-  if gesture.upset is :key(true, next) { tab.press(keys.key_for(next.tool())) }
+  if gesture.upset is :key(true, next) { tab.press(keyboard.key_for(next.tool())) }
   if gesture.to is some(to) {
     // A square that a resize has just removed may be off the screen.
     decks = saved_draft(tab).design.decks
@@ -271,7 +271,7 @@ fn make(tab: BrowserTab, gesture: Gesture) {
     }
   }
 
-  if gesture.upset is :key(false, next) { tab.press(keys.key_for(next.tool())) }
+  if gesture.upset is :key(false, next) { tab.press(keyboard.key_for(next.tool())) }
   if gesture.upset is :second_finger(false, is_on_board) { land_second_finger(tab, is_on_board) }
   if gesture.is_touch { tab.finger_up() } else { tab.pointer_up() }
   if gesture.upset is :second_finger(_, _) { tab.finger_up(finger: 2) }
