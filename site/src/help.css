@@ -1,6 +1,4 @@
 .help { width: min(46rem, 100vw - 1.5rem); max-width: none }
-.top { display: flex; align-items: center; justify-content: space-between }
-h2 { margin: 0; font: 1.75rem var(--font-heading) }
 
 .legend { display: grid; gap: 0.9rem 1.5rem; margin-block: 1.25rem }
 .entry { display: grid; grid-template-columns: 3.25rem 1fr; align-items: start; gap: 0.75rem }

@@ -2,22 +2,17 @@
 import widgets/dialog
 import widgets/shortcuts
 import ./board/machine_sprites { Countdown, GateSprite, ShuttleSprite, TreeSprite }
+import ./board/samples
 import ./board/star { StarSprite }
 import ./board/tile { Tile }
+import ./dialog_heading { DialogHeading }
 import ./keyboard
 import ./rules/draft
 import ./rules/gravity { StarKind }
-import ./rules/grid { Square }
-import ./rules/machines { Gate, Shuttle, Tree }
-
-const anywhere = Square(0, 0)
 
 pub view Help(on.close) {
   <dialog.Dialog class="help" aria-label="How to play" on.close={on.close()}>
-    <div class="top">
-      <h2>"How to play"</h2>
-      <button on.click={on.close()}>"Close"</button>
-    </div>
+    <DialogHeading title="How to play" on.close={on.close()}/>
     <p>
       "Bring Castor and Pollux to one square, with exactly the requested gap in their ages. "
       "A move steps one twin, who pushes any star in his way. Then everything ages."
@@ -83,21 +78,15 @@ view Machines() {
     "The ticks that a machine's own clock has to gain before it next acts."
   </Entry>
   <Entry name="Gate">
-    view picture() {
-      <GateSprite gate={Gate { square: anywhere, shut_for: 1, open_for: 1 }}/>
-    }
+    view picture() { <GateSprite gate={samples.shut_gate}/> }
     "A twin can step in while it's open, and can always step out. Stars don't fit."
   </Entry>
   <Entry name="Shuttle">
-    view picture() {
-      <ShuttleSprite shuttle={Shuttle { dock: anywhere, heading: :right, reach: 1, pace: 4 }}/>
-    }
+    view picture() { <ShuttleSprite shuttle={samples.shuttle}/> }
     "It goes to and fro across empty space. It and its riders age first, and then it moves."
   </Entry>
   <Entry name="Fruit tree">
-    view picture() {
-      <TreeSprite tree={Tree { square: anywhere, ripe_at: 1, clock: 1 }}/>
-    }
+    view picture() { <TreeSprite tree={samples.ripe_tree}/> }
     "A twin who is under it when it's ripe is strong from then on."
   </Entry>
 }

@@ -1,6 +1,4 @@
 .my-puzzles { width: min(34rem, 100vw - 1.5rem); max-width: none }
-.top { display: flex; align-items: center; justify-content: space-between }
-h2 { margin: 0; font: 1.75rem var(--font-heading) }
 
 ul { margin: 0.75rem 0 0; padding: 0; list-style: none; outline: none }
 li { display: flex; align-items: center; gap: 0.25rem; margin: 0; padding-block: 0.7rem; border-top: 1px solid var(--line) }

@@ -1,6 +1,7 @@
 // Shows My puzzles, to open, share or remove one.
 import icons { Icon }
 import widgets/dialog
+import ./dialog_heading { DialogHeading }
 import ./my_puzzles
 import ./navigation
 import ./rules/made { Made }
@@ -17,10 +18,7 @@ pub view MyPuzzlesDialog() {
   if not @is_open { return }
 
   <dialog.Dialog class="my-puzzles" aria-label="My puzzles" on.close={@is_open = false}>
-    <div class="top">
-      <h2>"My puzzles"</h2>
-      <button on.click={@is_open = false}>"Close"</button>
-    </div>
+    <DialogHeading title="My puzzles" on.close={@is_open = false}/>
     if my_puzzles.listed.is_empty() {
       <p class="empty">"There's nothing here yet. Open a puzzle's link, and it joins this list."</p>
     }

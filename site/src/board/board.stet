@@ -135,7 +135,7 @@ view Cursor(world: World, who: Who) {
       <path
         data-arrow={direction.name}
         d="M-11 -54L0 -67L11 -54Z"
-        transform="rotate({90 * Int(direction)})"
+        transform="rotate({geometry.degrees(direction)})"
       />
     }
   </At>

@@ -1,7 +1,15 @@
-// Where squares are in the board's drawing.
-import ../rules/grid { Square }
+// Where squares are, and which way things point, in the board's drawing.
+import ../rules/grid { Direction, Square }
 
 pub const square_size = 100
+
+// How far to turn a shape that's drawn pointing up, clockwise.
+pub table degrees(direction: Direction) -> Int {
+  :up    => 0
+  :right => 90
+  :down  => 180
+  :left  => 270
+}
 
 // Draws its children around the middle of a square, and slides them when the square changes.
 pub view At(square: Square, children: view(), ...g) {

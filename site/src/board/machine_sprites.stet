@@ -1,5 +1,6 @@
 import ../rules/machines { Gate, Shuttle, Tree }
 import ../words
+import ./geometry
 
 pub view GateSprite(gate: Gate) {
   <g class="gate" class.open={gate.is_open()}>
@@ -12,7 +13,7 @@ pub view GateSprite(gate: Gate) {
 
 // A shuttle points the way that it will go next.
 pub view ShuttleSprite(shuttle: Shuttle) {
-  angle = 90 * Int(shuttle.heading) + (if shuttle.is_outbound() { 0 } else { 180 })
+  angle = geometry.degrees(shuttle.heading) + (if shuttle.is_outbound() { 0 } else { 180 })
 
   <g class="shuttle" style.transform="translateY(9px) rotate({angle}deg)">
     <path class="flame" d="M-11 30L0 50L11 30Z"/>

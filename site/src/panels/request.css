@@ -1,6 +1,3 @@
-.request { margin: 0 0 0.6rem; font: 1.4rem / 1.25 var(--font-heading) }
-.request strong { color: var(--gold) }
-
 .twins { display: grid; grid-template-columns: 1fr 1fr; gap: 0.5rem }
 
 button {
@@ -27,7 +24,7 @@ small { color: var(--faint-ink); font-size: 0.75rem }
 @media (max-width: 40rem) {
   .panel { padding: 0.6rem 0.75rem }
   h3 { display: none }
-  .request { margin-bottom: 0.4rem; font-size: 1.15rem }
+  .panel :global(.request) { margin-bottom: 0.4rem }
   button { grid-template-columns: 2.6rem 1fr; padding-block: 0.2rem }
   .age { font-size: 1.35rem }
 }

@@ -2,11 +2,12 @@
 import ../board/twin { Portrait }
 import ../rules/world { Who, World }
 import ../words
+import ./meet_with { MeetWith }
 
 pub view Request(world: World, selected: Who, on.select: Who) {
   <section class="panel">
     <h3>"The request"</h3>
-    <p class="request">"Meet with " <strong>{words.gap(world.requested_gap)}</strong></p>
+    <MeetWith gap={world.requested_gap}/>
     <div class="twins">
       for who in Who.all {
         <TwinCard world={world} who={who} aria-pressed={who == selected} on.click={on.select(who)}/>

@@ -1,6 +1,3 @@
-.request { margin: 0 0 0.6rem; font: 1.4rem / 1.25 var(--font-heading) }
-.request strong { color: var(--gold) }
-
 .fields { display: grid; grid-auto-flow: column; grid-auto-columns: minmax(0, 1fr); align-items: start; gap: 0.5rem }
 .titled { grid-template-columns: minmax(0, 2.6fr) }
 .fields:has(select) { grid-template-columns: minmax(5.5rem, 1fr) }
@@ -12,7 +9,3 @@ label small { color: var(--bad) }
 h4 { margin: 0 0 0.2rem; font: 1.05rem var(--font-heading) }
 .note { margin: 0.4rem 0 0; color: var(--faint-ink); font-size: 0.75rem }
 .none { margin: 0; color: var(--faint-ink); font-size: 0.875rem }
-
-@media (max-width: 40rem) {
-  .request { font-size: 1.15rem }
-}

@@ -1,5 +1,6 @@
 // The draft's title and numbers. A field makes its edit at Enter, or when it's left.
 import unicode
+import ../panels/meet_with { MeetWith }
 import ../rules/design { Setting }
 import ../rules/draft { Draft, is_title, longest_title }
 import ../rules/grid { Direction }
@@ -14,7 +15,7 @@ pub view Settings() {
 
   <section class="panel">
     <h3>"The request"</h3>
-    <p class="request">"Meet with " <strong>{words.gap(drawn.gap)}</strong></p>
+    <MeetWith gap={drawn.gap}/>
     <div class="fields">
       <Number
         label="Castor older by"

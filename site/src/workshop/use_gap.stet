@@ -1,7 +1,7 @@
 // "Use this gap", which makes the gap that a trial has reached into the one that the draft asks
 // for.
 import icons { Icon }
-import ../controls { Tool }
+import ../bar { ShortcutButton }
 import ../game
 import ../rules/made { Made }
 import ../rules/reached { Obstacle }
@@ -35,7 +35,7 @@ pub fn accept() {
 pub view UseGap() {
   <div class="offer" aria-live="polite">
     if @offer is some(offer) {
-      <Tool
+      <ShortcutButton
         label="Use this gap"
         shortcut="G"
         class.primary={offer is :usable(_)}
@@ -43,7 +43,7 @@ pub view UseGap() {
         on.click={accept()}
       >
         <Icon name={icons.check}/>
-      </Tool>
+      </ShortcutButton>
       match offer {
         :unusable(obstacle) => <p>"This gap can't be used, since {words.obstacle(obstacle)}."</p>
         :usable(solved) => if solved.par() < game.attempt.steps.size {

@@ -1,12 +1,12 @@
 // Where a player builds a puzzle.
 import icons { Icon }
 import widgets/menus
-import ../controls { Bar, Tool }
+import ../bar { Bar, UndoAndRedo }
 import ../layout { Layout }
 import ../my_puzzles
 import ../rules/design { Design }
 import ../rules/draft { Draft }
-import ../rules/edits
+import ../rules/edits { Tool }
 import ../rules/puzzles
 import ../rules/world { World }
 import ../words
@@ -16,7 +16,7 @@ import ./plan { Plan }
 import ./settings { Settings }
 import ./verdict { Verdict }
 
-table advice(tool: edits.Tool) -> Str {
+table advice(tool: Tool) -> Str {
   :deck    => "Pick a square to lay deck, or drag to lay a room."
   :space   => "Pick a square to take its deck away, or drag across several."
   :remove  => "Pick a square to remove what stands on it."
@@ -30,22 +30,12 @@ pub view Workshop() {
     view controls() {
       <Palette/>
       <Bar news={advice(bench.tool)} complaint={bench.complaint}>
-        <Tool
-          label="Undo"
-          shortcut="Z"
-          aria-disabled={not bench.can_undo}
-          on.click={bench.undo_edit()}
-        >
-          <Icon name={icons.undo_2}/>
-        </Tool>
-        <Tool
-          label="Redo"
-          shortcut="Y"
-          aria-disabled={not bench.can_redo}
-          on.click={bench.redo_edit()}
-        >
-          <Icon name={icons.redo_2}/>
-        </Tool>
+        <UndoAndRedo
+          can_undo={bench.can_undo}
+          can_redo={bench.can_redo}
+          on.undo={bench.undo_edit()}
+          on.redo={bench.redo_edit()}
+        />
         <NewDraft/>
       </Bar>
       <p class="sr-only" aria-live="polite">{words.square(bench.current.design, bench.cursor)}</p>
