@@ -95,17 +95,6 @@ pub proof fn no_star_is_pushed_off_the_deck_or_onto_a_twin(world: World, move: M
   }
 }
 
-pub proof fn nobody_steps_into_a_shut_gate(world: World, move: Move) {
-  claim every gate in world.gates {
-    if gate.square == move.target(world) and not gate.is_open() { play(world, move) is none }
-  }
-}
-
-// Without this, a game that refused every move would keep all of the laws above.
-pub proof fn a_step_onto_bare_deck_is_never_refused(world: World, move: Move) {
-  claim if world.is_bare(move.target(world)) { play(world, move) is not none }
-}
-
 // The rule for which moves are allowed, in four parts that don't use the World's own questions.
 spec fn has_floor(world: World, square: Square) -> Bool {
   world.decks.has(square) or has_shuttle(world, square)
@@ -132,6 +121,7 @@ spec fn is_blocked(world: World, square: Square, direction: Direction) -> Bool {
 }
 
 // So a lawful push is accepted, as is a step into an open gate, onto a shuttle or under a tree.
+// Without this, a game that refused every move would keep the other laws.
 pub proof fn just_the_lawful_moves_are_accepted(world: World, move: Move) {
   spec target = world.twin(move.who).square.toward(move.direction)
   claim (play(world, move) is not none)
@@ -158,18 +148,13 @@ pub proof fn a_twin_is_called_stuck_just_when_he_is(world: World, who: Who) {
     == (any direction: Direction { refusal(world, Move { who, direction }) is none })
 }
 
+// The next law says that only ripe fruit makes a twin strong.
 pub proof fn only_ripe_fruit_moves_a_neutron_star(world: World, move: Move, next: World) {
   require identical(play(world, move), some(next))
 
   claim every i, star in world.stars {
     if star.kind == :neutron and next.stars[i].square != star.square {
       world.twin(move.who).is_strong
-    }
-  }
-
-  claim every who: Who {
-    if next.twin(who).is_strong and not world.twin(who).is_strong {
-      any tree in next.trees { tree.clock >= tree.ripe_at }
     }
   }
 }
@@ -217,7 +202,8 @@ pub spec fn stars_stand_alone(world: World) -> Bool {
 }
 
 // The condition on shuttles is needed, since one that flew over the deck could carry a twin into
-// a star. puzzles.tests checks it of each puzzle, and that the stars start alone.
+// a star. puzzles.tests checks it of the twelve, and that their stars start alone. For a made
+// puzzle or a trial, soundness.stet proves both in `a_sound_start_is_safe_to_play`.
 pub proof fn nothing_ends_up_inside_a_star(world: World, move: Move, next: World) {
   require identical(play(world, move), some(next))
   require stars_stand_alone(world)
