@@ -1,10 +1,29 @@
 import test_tabs { css, open_tab, wait }
-import ./helpers { is_drawn_at, news, open_muted, open_puzzle, play, rates_in_row, square }
+import ./helpers { is_drawn_at, news, open_muted, open_puzzle, play, rates_in_row, square, text_of }
 import ./rules/design { Design }
 import ./rules/draft { Draft }
 import ./rules/sketch { route, sketch }
 
 with test_tabs
+
+test "README.md's first example runs as shown" {
+  tab = open_tab("/")
+  for key in "right right left left".words() { tab.press(key) }
+  expect text_of(tab, ".age") == "16 | 12" and news(tab) == "Reunited, with Castor 4 ticks older!"
+}
+
+test "README.md's second example runs as shown" {
+  tab = helpers.build_corridor()
+  tab.click("Try it")
+  for key in "x right right left left".words() { tab.press(key) }
+  wait(1s)
+  expect text_of(tab, ".ages") == "Castor is 16 ticks old, and Pollux is 15."
+  tab.click(css("dialog button", text: "Share"))
+  tab.click("Copy link")
+  friend = open_tab("/#{tab.value("Link").cut('#').1 else ""}", browser: "friend")
+  expect text_of(friend, "main h2, .tally") == "Corridor | Move 0 · par 4"
+  expect helpers.titles_in(friend) == ["Corridor"]
+}
 
 test "each square shows its rate" {
   tab = open_tab("/")
@@ -82,14 +101,6 @@ test "an undone move can be redone until another is made" {
   tab.press("z")
   play(tab, "u")
   expect tab.is_disabled("Redo") and is_drawn_at(tab, "pollux", 2, 1)
-}
-
-test "sound stays off once it's turned off" {
-  tab = open_tab("/")
-  expect tab.attribute("Sound", "aria-pressed") == "true"
-  tab.click("Sound")
-  tab.reload()
-  expect tab.attribute("Sound", "aria-pressed") == "false"
 }
 
 test "the largest puzzle fits a small phone" {

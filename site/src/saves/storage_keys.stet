@@ -1,4 +1,4 @@
-// Everything that the page saves in the browser. Each value is JSON in local storage, unless its
+// Everything that the game saves in the browser. Each value is JSON in local storage, unless its
 // comment says otherwise. Players have these already, so formats.tests writes each one out.
 //
 // A puzzle's key is its title if it's one of the twelve, and otherwise spells out its design.

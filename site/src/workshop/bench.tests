@@ -1,11 +1,27 @@
-import test_tabs { BrowserTab }
+import test_tabs { BrowserTab, css }
 import ../helpers {
-  new_draft, open_second_workshop, open_with, open_workshop, saved_draft, set, shared, text_of,
-  try_out,
+  new_draft, open_second_workshop, open_with, open_workshop, place, saved_draft, set, shared, store,
+  text_of, try_out,
 }
 import ../rules/examples { corridor }
 
 with test_tabs
+
+test "two tabs share the draft, and neither undoes the other's work" {
+  first = open_workshop()
+  place(first, "Deck", [0])
+  second = open_second_workshop()
+  place(second, "Deck", [1])
+  expect first.count(css(".board .tile")) == 2 and first.is_disabled("Undo")
+}
+
+test "a saved draft that makes no sense gives way to a blank one" {
+  tab = open_workshop()
+  no_board = `{"title":"Void","design":{"decks":{"rows":[]}}}`
+  store(tab, :draft, each("nonsense", no_board))
+  tab.reload()
+  expect text_of(tab, "main h2") == "Untitled"
+}
 
 test "solving the draft in another tab leaves Undo and Redo, and editing it there ends them" {
   first = open_with(corridor(""))

@@ -42,6 +42,26 @@ fn spread(tab: BrowserTab, y: F64) {
   tab.finger_up(finger: 2)
 }
 
+test "a drag by mouse or finger lays a room, as one edit" {
+  tab = open_workshop()
+  if each(true, false) {
+    tab.drag(square(3, 2), square(1, 1))
+  } else {
+    tab.finger_down(drawing, 300.0, 200.0)
+    tab.finger_move(drawing, 100.0, 100.0)
+    tab.finger_up()
+  }
+
+  expect saved_draft(tab).design.decks.squares()
+    == [1, 2].flat_map(y => [1, 2, 3].map(x => Square(x, y)))
+
+  tab.tap("Tree")
+  tab.tap(square(2, 1))
+  expect tab.count(css(".board .tree")) == 1
+  for _ in 0..2 { tab.click("Undo") }
+  expect saved_draft(tab) == Draft.blank() and tab.is_disabled("Undo")
+}
+
 test "a pinch zooms and edits nothing, and one finger still drags" {
   tab = open_on_phone(tall_corridor())
   spread(tab, 200.0)

@@ -1,8 +1,5 @@
 import test_tabs { css }
-import ../helpers {
-  new_draft, news, open_link, open_second_workshop, open_workshop, place, saved_draft, square,
-  store, text_of,
-}
+import ../helpers { new_draft, news, open_link, open_workshop, place, saved_draft, text_of }
 import ../rules/examples { corridor }
 import ../rules/grid { Square }
 
@@ -33,26 +30,6 @@ test "the keyboard builds, and moves no twin in the game" {
   expect text_of(tab, ".tally") == "Move 0 · par 4"
 }
 
-test "a drag by mouse or finger lays a room, as one edit" {
-  tab = open_workshop()
-  if each(true, false) {
-    tab.drag(square(3, 2), square(1, 1))
-  } else {
-    tab.finger_down(css("#plan"), 300.0, 200.0)
-    tab.finger_move(css("#plan"), 100.0, 100.0)
-    tab.finger_up()
-  }
-
-  expect saved_draft(tab).design.decks.squares()
-    == [1, 2].flat_map(y => [1, 2, 3].map(x => Square(x, y)))
-
-  tab.tap("Tree")
-  tab.tap(square(2, 1))
-  expect tab.count(css(".board .tree")) == 1
-  for _ in 0..2 { tab.click("Undo") }
-  expect saved_draft(tab) == Draft.blank() and tab.is_disabled("Undo")
-}
-
 test "a seventh star is refused in a sentence" {
   tab = open_workshop()
   place(tab, "Red giant", [0, 1, 2, 3, 4, 5, 6])
@@ -70,22 +47,6 @@ test "a made puzzle is copied without its solution, and replacing the draft can 
   tab.reload()
   expect saved_draft(tab) == corridor("")
     and text_of(tab, "main h2, .tally") == "Corridor | Workshop"
-}
-
-test "two tabs share the draft, and neither undoes the other's work" {
-  first = open_workshop()
-  place(first, "Deck", [0])
-  second = open_second_workshop()
-  place(second, "Deck", [1])
-  expect first.count(css(".board .tile")) == 2 and first.is_disabled("Undo")
-}
-
-test "a saved draft that makes no sense gives way to a blank one" {
-  tab = open_workshop()
-  no_board = `{"title":"Void","design":{"decks":{"rows":[]}}}`
-  store(tab, :draft, each("nonsense", no_board))
-  tab.reload()
-  expect text_of(tab, "main h2") == "Untitled"
 }
 
 test "the menu keeps its arrow keys from the board" {
